@@ -1,0 +1,24 @@
+# Notes
+
+## Open questions about the spec
+- **Where does a lifted container go back?** The spec doesn't say. It returns to its own stack and
+  end, in the lowest free tier, and never higher than it was. The planner can name another position
+  with a `shift`.
+- **May a short container stand on a long one?** Taken as no, since a long one has no corner posts
+  in its middle. A long one may stand on two short ones.
+- **Who supplies the weight limits, and for what?** Taken to be the ship's file, with one limit for
+  each stack and one for each hatch cover.
+- **What if the ship arrives overweight?** The plan is read, so that the moves can mend it. The
+  departure has to be within every limit, even where no move touched it.
+- **Does the order of the moves matter?** Taken as no: all that comes off does so before anything
+  goes on. So a container that's unloaded here is never listed as lifted.
+
+## Rules that must always hold
+1. No two containers share a position, and a long one takes up both of its short positions.
+2. No container is left without support.
+3. Nothing is reached until all that's above it is off, and below a hatch that means everything on
+   the cover. No other container is lifted or changes its position, unless a move names it.
+4. Every arriving container appears exactly once, in the departure plan or in the unloaded list.
+5. No stack or hatch cover departs over its weight limit.
+6. A refused list of moves, a damaged file or a crash never leaves a wrong or partial plan, and the
+   arrival plan is never overwritten.
