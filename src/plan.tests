@@ -1,0 +1,44 @@
+import ./samples { at, cargo_of, ship }
+
+fn faults_of(list: Str) -> List<Fault> {
+  _ = Plan.new(ship(), cargo_of(list)) catch Unsound { faults } { return faults }
+  []
+}
+
+test "sound stacks are accepted, in any order" {
+  list = each(
+    "",
+    "A 01-01-H1, B 01-01-H2, C 03-01-H1",
+    "L 02-01-H2, A 01-01-H1, B 03-01-H1, M 02-01-H3",
+    "L 02-01-D1, M 02-01-H1, N 06-01-D1",
+  )
+  expect faults_of(list) == []
+}
+
+test "a long container takes up both short positions" {
+  other = each("01-01-H1", "02-01-H1", "03-01-H1")
+  expect faults_of("L 02-01-H1, X {other}") == [:shared_position("X", at(other), "L")]
+  expect faults_of("X {other}, L 02-01-H1") == [:shared_position("L", at("02-01-H1"), "X")]
+}
+
+test "two short containers can't share an end" {
+  expect faults_of("A 03-01-H1, B 03-01-H1") == [:shared_position("B", at("03-01-H1"), "A")]
+}
+
+test "a long container needs both ends held up" {
+  below = each("", "A 01-01-H1", "A 03-01-H1", "A 03-01-H1, B 05-01-H1", "A 02-01-D1")
+  expect faults_of("{below}, L 02-01-H2") == [:unsupported("L", at("02-01-H2"))]
+}
+
+test "a short container can't stand on a long one, or on the other end" {
+  below = each("", "L 02-01-H1", "A 03-01-H1")
+  expect faults_of("{below}, X 01-01-H2") == [:unsupported("X", at("01-01-H2"))]
+}
+
+test "every fault is listed" {
+  expect faults_of("A 02-04-H1, B 02-01-H5") == [
+    :no_such_position("A", at("02-04-H1")),
+    :no_such_position("B", at("02-01-H5")),
+    :unsupported("B", at("02-01-H5")),
+  ]
+}
