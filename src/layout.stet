@@ -62,8 +62,17 @@ pub fn Layout.has_position(self, position: Position) -> Bool {
   @stacks.get(position.stack) is some(stack) and position.tier <= stack.tiers
 }
 
+pub spec fn Layout.stands_on(self, id: StackId, cover: CoverId) -> Bool {
+  id.level == :deck
+    and id.bay == cover.bay
+    and @stacks.get(id) is some(stack)
+    and stack.cover == cover.number
+}
+
 // Returns the cover that a deck stack stands on.
 pub fn Layout.cover_under(self, id: StackId) -> CoverId? {
+  claim every cover: CoverId { (result == cover) == @stands_on(id, cover) }
+
   if id.level == :deck { @cover_of(id) } else { none }
 }
 
