@@ -1,0 +1,60 @@
+import ./samples { cargo_of }
+
+const sample = """
+  cover 02-C1 max 150
+  stack 02-01-H tiers 3 max 100 cover 1
+    container A short 10 01-01-H1
+    container B short 20 03-01-H1
+    container MSKU1234565 long 30 02-01-H2
+
+  stack 06-00-D tiers 2 max 0
+
+  """
+
+fn mistakes(text: Str) -> List<Text> {
+  _ = parse(text) catch lines.BadLines(bad) {
+    return bad.mistakes.map(((line, mistake)) => "{line}: {mistake.message}")
+  }
+
+  []
+}
+
+test "a plan is written as it was read" {
+  read = parse(sample)
+  expect read.cargo == cargo_of("A 01-01-H1 10, B 03-01-H1 20, MSKU1234565 02-01-H2 30")
+  expect format(read) == sample
+}
+
+test "comments, tabs, CR LF and a byte-order mark are ignored" {
+  file = concat(["\u{feff}stack\t2-1-D tiers 1  max 5\r\n\r\n # caf", [u8(0xe9)]])
+  expect format(parse(file)) == "stack 02-01-D tiers 1 max 5\n"
+}
+
+table Slip | line: Str                             | message: Str {
+  cover    | "cover 04-C1 max 1"                   | "expected a cover such as 06-C1, but found \"04-C1\""
+  limit    | "cover 02-C2 max -1"                  | "expected a limit from 0 to 4294967295 kg, but found \"-1\""
+  tiers    | "stack 02-05-D tiers 0 max 1"         | "expected 1 to 255 tiers, but found \"0\""
+  number   | "stack 02-05-D tiers 1 max 1 cover 0" | "expected a cover from 1 to 255, but found \"0\""
+  layout   | "stack 06-00-D tiers 1 max 1"         | "stack 06-00-D is listed twice"
+  twice    | "container A long 1 02-01-H3"         | "container A is listed twice"
+  length   | "container C short 1 02-01-H3"        | "02-01-H3 is a position for a long container"
+  word     | "container C 40 1 02-01-H3"           | "expected short or long, but found \"40\""
+  weight   | "container C long 0 02-01-H3"         | "expected a weight from 1 to 4294967295 kg, but found \"0\""
+}
+
+test "a mistake is named with its line" {
+  slip = each(Slip.all)
+  expect mistakes(sample + slip.line) == ["8: {slip.message}"]
+}
+
+test "every bad line is reported" {
+  expect mistakes("what\n\ncover 02-C1") == ["1: {line_forms}", "3: {line_forms}"]
+}
+
+test "an id has one spelling, and at most eleven characters" {
+  expect mistakes("{sample}container {each("c", "MSKU12345650", "É")} long 1 02-01-H3").size == 1
+}
+
+test "an unsound plan is refused" {
+  expect parse("{sample}container C short 1 01-01-H3") fails plan.Unsound(_)
+}
