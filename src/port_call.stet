@@ -1,0 +1,246 @@
+// Applies a port's moves to a plan. All that comes off does so before anything goes on, so the
+// order of the moves doesn't matter.
+import ./access { Obstacle, blocks }
+import ./layout { CoverId }
+import ./plan { Cargo, Container, ContainerId, Plan }
+import ./position { Position }
+import ./settle { is_lowered }
+import ./weight { Overload }
+
+// A shift takes a container off and puts it back where the planner says.
+pub type Move = unload | load(Container) | shift(Position)
+pub type Moves = Map<ContainerId, Move>
+
+pub type LiftReason = shifted | blocking(Obstacle)
+
+pub data PortCall {
+  departure: Plan,
+  unloaded: Cargo,                       // as they were on arrival
+  lifted: Map<ContainerId, LiftReason>,  // taken off, and put back
+  opened: Set<CoverId>,
+}
+
+pub type MoveError =
+  | not_aboard(ContainerId)
+  | already_aboard(ContainerId)
+  | wrong_length(ContainerId, Position)
+
+pub data BadMoves { errors: List<MoveError> }
+pub data Overweight { overloads: List<Overload> }
+
+// A crane has to reach where each moved container stands, and where it's going.
+spec fn is_in_the_way(arrival: Plan, moves: Moves, at: Position) -> Bool {
+  any id, move in moves {
+    (arrival.cargo.get(id) is some(was) and blocks(arrival.layout, at, was.position))
+      or (target(move) is some(goal) and blocks(arrival.layout, at, goal))
+  }
+}
+
+pub fn apply(arrival: Plan, moves: Moves) -> PortCall {
+  // Every arriving container departs or is unloaded, and never both. It's unloaded only if asked.
+  claim if succeeds {
+    every id, _ in arrival.cargo { result.departure.cargo.has(id) != result.unloaded.has(id) }
+  }
+
+  claim if succeeds {
+    every id: ContainerId {
+      result.unloaded.get(id) == if moves.get(id) == :unload { arrival.cargo.get(id) } else { none }
+    }
+  }
+
+  // Nothing appears from nowhere, and loads and shifts end up where they were sent.
+  claim if succeeds {
+    every id, _ in result.departure.cargo {
+      arrival.cargo.has(id) or moves.get(id) is some(:load(_))
+    }
+  }
+
+  claim if succeeds {
+    every id, move in moves {
+      is_done(move, arrival.cargo.get(id), result.departure.cargo.get(id))
+    }
+  }
+
+  // What's lifted is exactly what's shifted, and what stays aboard but is in the way.
+  claim if succeeds {
+    every id: ContainerId {
+      result.lifted.has(id)
+        == (arrival.cargo.get(id) is some(was)
+          and (moves.get(id) is some(:shift(_))
+            or (not moves.has(id) and is_in_the_way(arrival, moves, was.position))))
+    }
+  }
+
+  // A container that no move names is left as it was, or may be lower if it was lifted.
+  claim if succeeds {
+    every id, was in arrival.cargo {
+      moves.has(id)
+        or (result.departure.cargo.get(id) is some(now)
+          and if result.lifted.has(id) { is_lowered(was, now) } else { now == was })
+    }
+  }
+
+  claim if succeeds { identical(result.departure.layout, arrival.layout) }
+  claim if succeeds { weight.is_within_limits(result.departure) }
+
+  errors = move_errors(arrival.cargo, moves)
+  if not errors.is_empty() { fail BadMoves { errors } }
+
+  goals = goals_of(arrival.cargo, moves)
+  lifted = lifted_by(moves, access.obstacles(arrival, goals))
+  cargo = settle.settle(moved(arrival.cargo, moves), unnamed(lifted, moves))
+  departure = Plan.new(arrival.layout, cargo)
+  overloads = weight.overloads(departure)
+  if not overloads.is_empty() { fail Overweight { overloads } }
+
+  PortCall {
+    departure,
+    unloaded: unloaded_by(moves, arrival.cargo),
+    lifted,
+    opened: access.covers_to_open(arrival.layout, goals),
+  }
+}
+
+spec fn is_done(move: Move, before: Container?, after: Container?) -> Bool {
+  match move {
+    :unload => before is not none and after is none
+    :load(container) => before is none and after == container
+    :shift(position) => before is some(was)
+      and after is some(now)
+      and now.kg == was.kg
+      and now.position == position
+      and (position.span == :both) == (was.position.span == :both)
+  }
+}
+
+fn move_errors(cargo: Cargo, moves: Moves) -> List<MoveError> {
+  claim result.is_empty() == every id, move in moves { move_error(id, move, cargo.get(id)) is none }
+
+  var errors = List<MoveError>()
+  for id, move in moves {
+    if move_error(id, move, cargo.get(id)) is some(error) { errors.push(error) }
+  }
+
+  errors
+}
+
+fn move_error(id: ContainerId, move: Move, aboard: Container?) -> MoveError? {
+  match (move, aboard) {
+    (:load(_), some(_)) => :already_aboard(id)
+    (:unload | :shift(_), none) => :not_aboard(id)
+    (:shift(to), some(was)) if to.is_long() != was.position.is_long() => :wrong_length(id, to)
+    else => none
+  }
+}
+
+fn target(move: Move) -> Position? {
+  match move {
+    :unload => none
+    :load(container) => container.position
+    :shift(position) => position
+  }
+}
+
+fn goals_of(cargo: Cargo, moves: Moves) -> List<Position> {
+  claim every id, move in moves {
+    (if cargo.get(id) is some(was) { result.has(was.position) })
+      and (if target(move) is some(goal) { result.has(goal) })
+  }
+
+  claim every goal in result {
+    any id, move in moves { cargo.get(id)?.position == goal or target(move) == goal }
+  }
+
+  var goals = List<Position>()
+  for id, move in moves {
+    if cargo.get(id) is some(container) { goals.push(container.position) }
+    if target(move) is some(position) { goals.push(position) }
+  }
+
+  goals
+}
+
+fn lifted_by(moves: Moves, obstacles: Map<ContainerId, Obstacle>) -> Map<ContainerId, LiftReason> {
+  claim every id: ContainerId {
+    result.has(id)
+      == if moves.get(id) is some(move) { move is :shift(_) } else { obstacles.has(id) }
+  }
+
+  var lifted = Map<ContainerId, LiftReason>()
+  for id, obstacle in obstacles {
+    invariant every each: ContainerId {
+      lifted.has(each) == (obstacles.has(each) and not _rest.has(each) and not moves.has(each))
+    }
+
+    if not moves.has(id) { lifted[id] = :blocking(obstacle) }
+  }
+
+  for id, move in moves {
+    invariant every each: ContainerId {
+      lifted.has(each)
+        == if moves.get(each) is some(its) {
+          its is :shift(_) and not _rest.has(each)
+        } else {
+          obstacles.has(each)
+        }
+    }
+
+    if move is :shift(_) { lifted[id] = :shifted }
+  }
+
+  lifted
+}
+
+// Returns the lifted containers that no move gives a position.
+fn unnamed(lifted: Map<ContainerId, LiftReason>, moves: Moves) -> Set<ContainerId> {
+  claim every id: ContainerId { result.has(id) == (lifted.has(id) and not moves.has(id)) }
+
+  var ids = Set<ContainerId>()
+  for id, _ in lifted {
+    if not moves.has(id) { ids.add(id) }
+  }
+
+  ids
+}
+
+// Makes the moves, and leaves all the other containers where they were, even in midair.
+fn moved(arriving: Cargo, moves: Moves) -> Cargo {
+  require every id, move in moves { move_error(id, move, arriving.get(id)) is none }
+
+  claim every id: ContainerId { moves.has(id) or result.get(id) == arriving.get(id) }
+  claim every id, move in moves { is_done(move, arriving.get(id), result.get(id)) }
+
+  var cargo = copy arriving
+  for id, move in moves {
+    match move {
+      :unload => _ = cargo.swap_remove(id)
+      :load(container) => cargo[id] = container
+      :shift(position) => cargo[id] = Container { ..arriving[id], position }
+    }
+  }
+
+  cargo
+}
+
+fn unloaded_by(moves: Moves, arriving: Cargo) -> Cargo {
+  claim every id: ContainerId {
+    result.get(id) == if moves.get(id) == :unload { arriving.get(id) } else { none }
+  }
+
+  var unloaded: Cargo = Map()
+  for id, container in arriving {
+    if moves.get(id) == :unload { unloaded[id] = container }
+  }
+
+  unloaded
+}
+
+pub MoveError is Shown {
+  fn text(self) -> Text {
+    match self {
+      :not_aboard(id) => "{id} isn't aboard"
+      :already_aboard(id) => "{id} can't be loaded, since it's already aboard"
+      :wrong_length(id, position) => "{id} is the wrong length for {position}"
+    }
+  }
+}

@@ -1,0 +1,82 @@
+import ./plan { Unsound }
+import ./samples { at, cargo_of, ship }
+
+fn call(arriving: Str, unload: Str = "", load: Str = "", shift: Str = "") -> PortCall {
+  var moves: Moves = Map()
+  for id in unload.words() { moves[ContainerId.of(id) else panic("not an id")] = :unload }
+  for id, container in cargo_of(load) { moves[id] = :load(container) }
+  for id, container in cargo_of(shift) { moves[id] = :shift(container.position) }
+  apply(Plan.new(ship(), cargo_of(arriving)), moves)
+}
+
+const long_on_shorts = "A 01-01-D1, B 03-01-D1, L 02-01-D2"
+
+test "what stood on an unloaded container is lifted, and goes back lower" {
+  done = call("A 01-01-D1, B 01-01-D2, C 03-01-D1", unload: "A")
+  expect done.unloaded == cargo_of("A 01-01-D1")
+  expect done.lifted.keys() == ["B"] and done.lifted["B"] == :blocking(:in_stack)
+  expect done.departure.cargo == cargo_of("B 01-01-D1, C 03-01-D1")
+  expect done.opened.is_empty()
+}
+
+test "a container that's unloaded anyway isn't lifted" {
+  done = call("H 02-01-H1, D 02-01-D1, E 02-01-D2", unload: "H D E")
+  expect done.lifted.is_empty() and done.unloaded.size == 3
+}
+
+test "loading the hold clears the cover, and puts its containers back" {
+  done = call("D 02-02-D1, E 02-03-D1", load: "N 01-01-H1")
+  cover = CoverId { bay: 2, number: 1 }
+  expect done.lifted.keys() == ["D"] and done.lifted["D"] == :blocking(:on_cover(cover))
+  expect done.opened.keys() == [cover]
+  expect done.departure.cargo == cargo_of("D 02-02-D1, E 02-03-D1, N 01-01-H1")
+}
+
+test "a long container can't go back on one short one" {
+  expect call(long_on_shorts, unload: "A") fails Unsound { faults: [:unsupported("L", _)] }
+}
+
+test "a load or a shift mends that" {
+  expect call(long_on_shorts, unload: "A", load: "N 01-01-D1").departure.cargo
+    == cargo_of("N 01-01-D1, B 03-01-D1, L 02-01-D2")
+  done = call(long_on_shorts, unload: "A", shift: "L 06-04-D1")
+  expect done.departure.cargo == cargo_of("B 03-01-D1, L 06-04-D1")
+  expect done.lifted["L"] == :shifted
+}
+
+test "two containers can swap places" {
+  expect call("A 01-01-H1, B 01-01-H2", shift: "A 01-01-H2, B 01-01-H1").departure.cargo
+    == cargo_of("A 01-01-H2, B 01-01-H1")
+}
+
+test "a load can't push a container that stays out of its position" {
+  expect call("A 01-01-D1", load: "N 02-01-D1") fails Unsound {
+    faults: [:shared_position(_, _, _)],
+  }
+}
+
+test "moves that don't match the arrival are all refused" {
+  _ = call(
+    long_on_shorts,
+    unload: "X",
+    load: "A 01-02-D1",
+    shift: "Y 01-03-D1, L 01-04-D1",
+  ) catch BadMoves { errors } {
+    expect errors == [
+      :not_aboard("X"),
+      :already_aboard("A"),
+      :not_aboard("Y"),
+      :wrong_length("L", at("01-04-D1")),
+    ]
+    return
+  }
+
+  panic("the moves were accepted")
+}
+
+test "an overweight ship can arrive, but not depart" {
+  heavy = "A 02-01-H1 60, B 02-01-H2 60"
+  expect call(heavy) fails Overweight { .. }
+  expect call(heavy, unload: "A").departure.cargo == cargo_of("B 02-01-H1 60")
+  expect call("A 02-01-D1 100", load: "N 02-02-D1 51") fails Overweight { .. }
+}
