@@ -4,21 +4,30 @@ import io
 import system
 import ./layout { LayoutError }
 import ./lines { BadLines }
+import ./move_list
 import ./plan { Plan, Unsound }
 import ./plan_file { FileError }
 import ./plan_text
+import ./port_call { BadMoves, Moves, Overweight, PortCall }
+import ./report
 import ./weight
 
 // Updates a ship's binary stowage plan.
 type Command =
-  | show(plan: cli.File)        // print a plan as text, and warn if it's overweight
+  | apply(arrival: cli.File, moves: cli.File, Apply)  // make a port's moves, and list the work
+  | show(plan: cli.File)  // print a plan as text, and warn if it's overweight
   | pack(text: cli.File, Pack)  // make a binary plan from such text
+
+data Apply {
+  out: cli.File?,  // where to write the departure plan. Without it, the moves are only checked
+}
 
 data Pack {
   out: cli.File,  // where to write the plan
 }
 
 Command is cli.Cli
+Apply is cli.Cli { out as "-o --out FILE" }
 Pack is cli.Cli { out as "-o --out FILE" }
 
 table Outcome | exit_code: u8 {
@@ -41,8 +50,36 @@ fn main() -> u8 {
 
 fn run(command: Command) {
   match command {
+    :apply(arrival, moves, options) => apply(arrival.path(), moves.path(), options.out?.path())
     :show(file) => show(file.path())
     :pack(text, options) => pack(text.path(), options.out.path())
+  }
+}
+
+fn apply(arrival_path: Path, moves_path: Path, out: Path?) {
+  if out is some(path) {
+    refuse_overwriting(arrival_path, path)
+    refuse_overwriting(moves_path, path)
+  }
+
+  arrival = read_plan(arrival_path)
+  call = make_moves(arrival, read_moves(moves_path), moves_path)
+
+  // The plan is saved first, so that nobody works from the lists of a plan that wasn't.
+  if out is some(path) { save(call.departure, path) }
+  print(report.format(arrival, call))
+  if out is none {
+    warn("no departure plan was written, since there's no --out")
+  }
+}
+
+fn make_moves(arrival: Plan, moves: Moves, moves_path: Path) -> PortCall {
+  port_call.apply(arrival, moves) catch e {
+    fail match e {
+      BadMoves(bad) => refusal(moves_path, bad.errors)
+      Unsound(unsound) => refusal(moves_path, unsound.faults.map(fault => "on departure, {fault}"))
+      Overweight(heavy) => refusal(moves_path, heavy.overloads.map(each => "on departure, {each}"))
+    }
   }
 }
 
@@ -74,6 +111,11 @@ fn read_plan(path: Path) -> Plan {
       Unsound(unsound) => refusal(path, unsound.faults)
     }
   }
+}
+
+fn read_moves(path: Path) -> Moves {
+  file = read_file(path)
+  move_list.parse(file) catch bad { fail bad_lines(path, bad) }
 }
 
 fn read_file(path: Path) -> List<u8> {

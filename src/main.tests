@@ -15,7 +15,12 @@ const arrival = """
 // Runs a test's commands on a machine that has the arrival plan in both forms.
 fn with_tool(scene: fn()) {
   packed = plan_file.encode(plan_text.parse(arrival))
-  scenarios.run(main, autostart: false, files: [("in.txt", arrival), ("in.stow", packed)], scene)
+  scenarios.run(
+    main,
+    autostart: false,
+    files: [("in.txt", arrival), ("in.stow", packed), ("moves", moves)],
+    scene,
+  )
 }
 
 fn failed(exit_code: u8, messages: [Str]) -> CommandResult {
@@ -64,4 +69,76 @@ test "each kind of failure has its exit code" with scenarios {
 
 test "whatever fails, pack writes all of the plan or none" with scenarios {
   with_tool(() => check_all_or_nothing("pack in.txt -o out", reads: ["show out"]))
+}
+
+const moves = "unload A\nload N short 5 01-01-H1\n"
+
+const lists = """
+  Unloaded: 1
+    A  short  10 kg  from 01-01-H1
+  Lifted off temporarily: 2
+    D  long  40 kg  from 02-01-D1  back to 02-01-D1  on cover 02-C1
+    L  long  30 kg  from 02-01-H2  back to 02-01-H2  in the way in its stack
+  Covers opened: 1
+    02-C1
+  Loaded: 1
+    N  short  5 kg  to 01-01-H1
+  Aboard: 4 on arrival, 4 on departure
+
+  """
+
+test "apply prints the lists, and writes the departure plan" with scenarios {
+  with_tool(() => {
+    expect run_command("apply in.stow moves -o out") == CommandResult { stdout: lists }
+    expect run_command("show out").stdout == arrival.replace("A short 10", "N short 5")
+    expect run_command("show in.stow").stdout == arrival
+  })
+}
+
+test "without --out, apply only checks the moves" with scenarios {
+  with_tool(() => {
+    stderr = "stow: no departure plan was written, since there's no --out\n"
+    expect run_command("apply in.stow moves") == CommandResult { stdout: lists, stderr }
+  })
+}
+
+table Refused | moves: Str                | message: Str {
+  misspelled  | "\nunload a"              | "bad:2: expected an id of 1 to 11 capital letters and digits, but found \"a\""
+  absent      | "unload X"                | "bad: X isn't aboard"
+  present     | "load A long 1 02-01-D2"  | "bad: A can't be loaded, since it's already aboard"
+  length      | "shift A 02-01-D2"        | "bad: A is the wrong length for 02-01-D2"
+  taken       | "load N short 1 03-01-D1" | "bad: on departure, N at 03-01-D1 shares a position with D"
+  nowhere     | "shift D 06-01-D1"        | "bad: on departure, D is at 06-01-D1, which this ship doesn't have"
+  floating    | "load N short 1 01-01-D2" | "bad: on departure, N at 01-01-D2 has no support: it needs a short container right below it"
+  heavy       | "load N long 61 02-01-D2" | "bad: on departure, stack 02-01-D bears 101 kg, which is 1 kg over its limit of 100 kg"
+}
+
+test "refused moves print no lists, and leave the output file as it was" with scenarios {
+  refused = each(Refused.all)
+  with_tool(() => {
+    write_file("bad", refused.moves)
+    write_file("out", "earlier")
+    expect run_command("apply in.stow bad -o out") == failed(1, [refused.message])
+    expect scenarios.read_file("out") == "earlier"
+  })
+}
+
+test "apply overwrites neither of its inputs" with scenarios {
+  input = each("in.stow", "moves")
+  with_tool(() => {
+    expect run_command("apply in.stow moves -o {input}")
+      == failed(2, ["--out would overwrite {input}"])
+  })
+}
+
+test "there are no lists for a plan that couldn't be saved" with scenarios {
+  with_tool(() => {
+    expect run_command("apply in.stow moves -o x/y") == failed(3, ["x/y: no such file or folder"])
+  })
+}
+
+test "whatever fails, apply writes all of the plan or none" with scenarios {
+  with_tool(() => check_all_or_nothing("apply in.stow moves -o out", reads: [
+    "show out", "show in.stow",
+  ]))
 }
