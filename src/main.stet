@@ -57,6 +57,13 @@ fn run(command: Command) {
 }
 
 fn apply(arrival_path: Path, moves_path: Path, out: Path?) {
+  // Nothing is saved but the departure of a port call that was accepted.
+  claim before save(plan, _) {
+    last port_call.apply returned call and identical(plan, call.departure)
+  }
+
+  claim never uses files except [files.read, save]
+
   if out is some(path) {
     refuse_overwriting(arrival_path, path)
     refuse_overwriting(moves_path, path)

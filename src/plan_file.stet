@@ -83,8 +83,19 @@ fn bad_field(name: Str, input: Cursor, size: Int) -> FileError {
   :bad_field(name, input.position() - size)
 }
 
-// Each count fits its field, since there are only so many bays, covers, stacks and positions.
+// What's proved of a plan only helps if the file holds that plan, so it's read back to make sure.
 pub fn encode(plan: Plan) -> List<u8> {
+  file = write_file(plan)
+  read = decode(file) catch _ { panic("the encoded plan can't be read back") }
+  if read.cargo != plan.cargo or read.layout != plan.layout {
+    panic("the encoded plan reads back differently")
+  }
+
+  file
+}
+
+// Each count fits its field, since there are only so many bays, covers, stacks and positions.
+fn write_file(plan: Plan) -> List<u8> {
   bays = outline.of(plan)
   var file = copy magic.bytes
   file.push(version)
