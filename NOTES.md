@@ -22,3 +22,20 @@
 5. No stack or hatch cover departs over its weight limit.
 6. A refused list of moves, a damaged file or a crash never leaves a wrong or partial plan, and the
    arrival plan is never overwritten.
+
+## Other rules
+- All containers are one tier high, and every bay has two short positions.
+- A stack's limit is for all that's in it, at both ends. A cover's is for the deck stacks on it. A
+  weight that equals its limit is allowed.
+- Loading into the hold opens a cover just as unloading does, even if the cover is bare.
+- A container can't be unloaded and loaded in one call. That's a `shift`, which is listed as lifted.
+- An id's check digit isn't tested, since owners' own containers may not have a valid one.
+- `pack` and `show` accept an overweight plan, and `show` warns of it. Every command refuses a plan
+  in which containers overlap or lack support.
+- `--out` replaces an existing file, unless it's one of the command's inputs.
+- A refusal lists all the mistakes of the first kind that it finds: bad lines, then moves that don't
+  match the cargo, then positions and support, then weights.
+- The lists go bay by bay. What comes off is listed deck first and from the top, and what's loaded
+  is listed hold first and from the bottom. They aren't a crane's schedule, since the lists interleave.
+- The plan is saved before the lists are printed, so exit code 3 can mean a saved plan with lost
+  lists. Running the command again gives both.

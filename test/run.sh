@@ -28,6 +28,14 @@ expect_exit 0 "$PROGRAM" pack plan.txt --out plan.stow
 expect_exit 0 "$PROGRAM" show plan.stow
 diff plan.txt out
 
+# The example in README.md.
+example=$(dirname "$0")/../example
+expect_exit 0 "$PROGRAM" pack "$example/arrival.txt" --out arrival.stow
+expect_exit 0 "$PROGRAM" apply arrival.stow "$example/moves.txt" --out departure.stow
+diff "$example/lists.txt" out
+expect_exit 0 "$PROGRAM" show departure.stow
+expect_text out 'container ONEU3000066 long 9000 02-01-D1'
+
 # A link is another name for the input.
 ln -s plan.txt link
 expect_exit 2 "$PROGRAM" pack plan.txt --out link
