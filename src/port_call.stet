@@ -32,7 +32,8 @@ pub data Overweight { overloads: List<Overload> }
 spec fn is_in_the_way(arrival: Plan, moves: Moves, at: Position) -> Bool {
   any id, move in moves {
     (arrival.cargo.get(id) is some(was) and blocks(arrival.layout, at, was.position))
-      or (target(move) is some(goal) and blocks(arrival.layout, at, goal))
+      or (move is :load(container) and blocks(arrival.layout, at, container.position))
+      or (move is :shift(position) and blocks(arrival.layout, at, position))
   }
 }
 
