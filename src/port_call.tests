@@ -1,12 +1,8 @@
 import ./plan { Unsound }
-import ./samples { at, cargo_of, ship }
+import ./samples { at, cargo_of, moves_of, ship }
 
 fn call(arriving: Str, unload: Str = "", load: Str = "", shift: Str = "") -> PortCall {
-  var moves: Moves = Map()
-  for id in unload.words() { moves[ContainerId.of(id) else panic("not an id")] = :unload }
-  for id, container in cargo_of(load) { moves[id] = :load(container) }
-  for id, container in cargo_of(shift) { moves[id] = :shift(container.position) }
-  apply(Plan.new(ship(), cargo_of(arriving)), moves)
+  apply(Plan.new(ship(), cargo_of(arriving)), moves_of(unload, load, shift))
 }
 
 const long_on_shorts = "A 01-01-D1, B 03-01-D1, L 02-01-D2"
