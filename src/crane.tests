@@ -1,18 +1,24 @@
 // Compares port calls with a model of a crane, which moves one container at a time on a random
 // ship. The model uses none of the program's rules.
 import random { Rng }
+import ./access { Obstacle }
 import ./layout { CoverId }
 import ./model_ship { ModelShip, any_ship, bays, max_tiers, row_count }
-import ./plan { Cargo, Container, ContainerId, Plan }
+import ./plan { Cargo, Container, ContainerId, Plan, Unsound }
 import ./plan_file
 import ./plan_text
-import ./port_call { Moves }
+import ./port_call { BadMoves, LiftReason, Moves, Overweight }
 import ./position { Level, Position, Span, StackId, Tier }
 
 // One short position.
 data Cell { stack: StackId, is_aft: Bool, tier: Int }
 
-data Crane { ship: ModelShip, aboard: Cargo = Map(), quay: Cargo = Map() }
+data Crane {
+  ship: ModelShip,
+  aboard: Cargo = Map(),
+  quay: Map<ContainerId, Obstacle> = Map(),  // with why each was taken off
+  opened: Set<CoverId> = Set(),
+}
 
 fn cells(at: Position, tiers_up: Int = 0) -> List<Cell> {
   var found = List<Cell>()
@@ -33,22 +39,39 @@ fn Crane.occupant(self, cell: Cell) -> ContainerId? {
 }
 
 // Takes off whatever is in these cells, each after what stands on it.
-fn Crane.clear(edit self, wanted: [Cell]) {
+fn Crane.clear(edit self, wanted: [Cell], why: Obstacle) {
   for cell in wanted {
     id = @occupant(cell) else continue
-    container = @aboard[id]
-    @clear(cells(container.position, tiers_up: 1))
-    @quay[id] = container
+    @clear(cells(@aboard[id].position, tiers_up: 1), why)
+    @quay[id] = why
     _ = @aboard.swap_remove(id)
   }
 }
 
-fn Crane.reach(edit self, at: Position) {
-  if at.stack.level == :hold and @ship.stacks.get(at.stack)?.cover is some(cover) {
-    for container in @standing_on(cover) { @clear(cells(container.position)) }
+// Opens the hatches first, and then digs down to each position.
+fn Crane.reach(edit self, positions: [Position]) {
+  for at in positions {
+    if at.stack.level == :hold and @ship.stacks.get(at.stack)?.cover is some(cover) {
+      for container in @standing_on(cover) { @clear(cells(container.position), :on_cover(cover)) }
+      @opened.add(cover)
+    }
   }
 
-  @clear(cells(at))
+  for at in positions { @clear(cells(at), :in_stack) }
+}
+
+// Lowers a container from above, so nothing may be over its position, not even a cover.
+fn Crane.put(edit self, id: ContainerId, container: Container) {
+  at = container.position
+  for tiers_up in 1..max_tiers {
+    if cells(at, tiers_up).any(cell => @occupant(cell) is not none) { panic("it's blocked") }
+  }
+
+  if at.stack.level == :hold and @ship.stacks[at.stack].cover is some(cover) {
+    if not @opened.has(cover) { panic("its cover is shut") }
+  }
+
+  @aboard[id] = container
 }
 
 fn Crane.can_put(self, at: Position) -> Bool {
@@ -70,10 +93,17 @@ fn Crane.is_overweight(self) -> Bool {
 }
 
 data Call { ship: ModelShip, arriving: Cargo, moves: Moves }
-data Worked { departure: Cargo, unloaded: Cargo, lifted: Set<ContainerId> }
 
-// Returns none if the moves can't be made.
-fn work(call: Call) -> Worked? {
+data Worked {
+  departure: Cargo,
+  unloaded: Cargo,
+  lifted: Map<ContainerId, LiftReason>,
+  opened: Set<CoverId>,
+}
+
+type Outcome = worked(Worked) | unsound | overweight
+
+fn by_crane(call: Call) -> Outcome {
   Call { ship, arriving, moves } = call
   var crane = Crane { ship, aboard: arriving }, sent: Cargo = Map(), unloaded: Cargo = Map()
   for id, move in moves {
@@ -82,19 +112,25 @@ fn work(call: Call) -> Worked? {
       :load(container) => sent[id] = container
       :shift(position) => sent[id] = Container { kg: arriving[id].kg, position }
     }
-
-    if arriving.has(id) { crane.reach(arriving[id].position) }
-    if sent.has(id) { crane.reach(sent[id].position) }
   }
 
-  lifted = crane.quay.keys().filter(id => not unloaded.has(id))
-  waiting = lifted.filter(id => not sent.has(id)).sorted_by(id => arriving[id].position.tier)
+  leaving = moves.keys().filter_map(id => arriving.get(id)?.position)
+  crane.reach(leaving + sent.values().map(each => each.position))
+
+  var lifted = Map<ContainerId, LiftReason>()
+  for id, why in crane.quay {
+    if not unloaded.has(id) {
+      lifted[id] = if sent.has(id) { :shifted } else { :blocking(why) }
+    }
+  }
+
+  waiting = lifted.keys().filter(id => not sent.has(id)).sorted_by(id => arriving[id].position.tier)
   top = (arriving.values() + sent.values()).map(each => Int(each.position.tier)).max() else 0
   for tier in 1..=top {
     for id, container in sent {
       if container.position.tier != tier { continue }
-      if not crane.can_put(container.position) { return none }
-      crane.aboard[id] = container
+      if not crane.can_put(container.position) { return :unsound }
+      crane.put(id, container)
     }
 
     for id in waiting {
@@ -102,13 +138,28 @@ fn work(call: Call) -> Worked? {
       if not crane.aboard.has(id)
           and tier <= arriving[id].position.tier
           and crane.can_put(position) {
-        crane.aboard[id] = Container { ..arriving[id], position }
+        crane.put(id, Container { ..arriving[id], position })
       }
     }
   }
 
-  if not waiting.all(id => crane.aboard.has(id)) or crane.is_overweight() { return none }
-  Worked { departure: crane.aboard, unloaded, lifted: Set.of(lifted) }
+  if not waiting.all(id => crane.aboard.has(id)) { return :unsound }
+  if crane.is_overweight() { return :overweight }
+  :worked(Worked { departure: crane.aboard, unloaded, lifted, opened: crane.opened })
+}
+
+fn by_program(call: Call) -> Outcome {
+  arrival = call.arrival()
+  done = port_call.apply(arrival, call.moves) catch e {
+    return match e {
+      BadMoves(_) => panic("each generated move matches the cargo")
+      Unsound(_) => :unsound
+      Overweight(_) => :overweight
+    }
+  }
+
+  port_call.PortCall { departure, unloaded, lifted, opened } = take done
+  :worked(Worked { departure: departure.cargo, unloaded, lifted, opened })
 }
 
 // Most are in one bay and near the bottom, so that they meet. The ship may not have the position.
@@ -181,26 +232,58 @@ fn Call.works_a_bare_hold(self) -> Bool {
   })
 }
 
+const call_count = 5000
+
 test "a port call does what the crane does, and refuses what it can't do" {
   set_time_limit(120s)
-  var refused = 0, with_lifts = 0, with_bare_holds = 0
-  for seed in 0..5000 {
+  for seed in 0..call_count {
     call = any_call(seed)
-    expected = work(call)
-    done = port_call.apply(call.arrival(), call.moves) catch _ {
-      expect expected is none
-      refused += 1
-      continue
-    }
+    expected = by_crane(call)
+    expect by_program(call) == expected
 
-    departure = done.departure
-    lifted = Set.of(done.lifted.keys())
-    expect expected == Worked { departure: departure.cargo, unloaded: done.unloaded, lifted }
+    backward = Map.of(call.moves.keys().reversed(), id => (id, call.moves[id]))
+    expect by_program(Call { ..call, moves: backward }) == expected
+  }
+}
+
+test "each departure reads back the same, from its file and from its text" {
+  set_time_limit(120s)
+  for seed in 0..call_count {
+    call = any_call(seed)
+    departure = (port_call.apply(call.arrival(), call.moves) catch _ { continue }).departure
     expect plan_file.decode(plan_file.encode(departure)) == departure
     expect plan_text.parse(plan_text.format(departure)) == departure
-    if not lifted.is_empty() { with_lifts += 1 }
-    if call.works_a_bare_hold() { with_bare_holds += 1 }
+  }
+}
+
+type Case = unsound | overweight | lift | shift | in_stack | on_cover | two_covers | bare_hold
+
+fn cases_in(call: Call) -> List<Case> {
+  worked = match by_crane(call) {
+    :unsound => return [:unsound]
+    :overweight => return [:overweight]
+    :worked(worked) => worked
   }
 
-  expect refused > 500 and with_lifts > 500 and with_bare_holds > 30
+  reasons = worked.lifted.values()
+  Case.all.filter(case => match case {
+    :unsound | :overweight => false
+    :lift => not reasons.is_empty()
+    :shift => reasons.has(:shifted)
+    :in_stack => reasons.has(:blocking(:in_stack))
+    :on_cover => reasons.any(reason => reason is :blocking(:on_cover(_)))
+    :two_covers => worked.opened.size >= 2
+    :bare_hold => call.works_a_bare_hold()
+  })
+}
+
+test "the random calls often meet each case" {
+  set_time_limit(120s)
+  var counts = Map<Case, Int>()
+  for seed in 0..call_count {
+    for case in cases_in(any_call(seed)) { counts.increment(case) }
+  }
+
+  expect counts[:unsound] > 500 and counts[:lift] > 500
+  for case in Case.all { expect counts[case] > 100 }
 }
