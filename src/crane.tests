@@ -2,13 +2,14 @@
 // ship. The model uses none of the program's rules.
 import random { Rng }
 import ./access { Obstacle }
-import ./layout { CoverId }
+import ./layout { CoverId, CoverNumber }
 import ./model_ship { ModelShip, any_ship, bays, max_tiers, row_count }
 import ./plan { Cargo, Container, ContainerId, Plan, Unsound }
 import ./plan_file
 import ./plan_text
 import ./port_call { BadMoves, LiftReason, Moves, Overweight }
 import ./position { Level, Position, Span, StackId, Tier }
+import ./report
 
 // One short position.
 data Cell { stack: StackId, is_aft: Bool, tier: Int }
@@ -243,6 +244,73 @@ test "a port call does what the crane does, and refuses what it can't do" {
 
     backward = Map.of(call.moves.keys().reversed(), id => (id, call.moves[id]))
     expect by_program(Call { ..call, moves: backward }) == expected
+  }
+}
+
+// Visits each position of the ship in the order of a list, and returns the containers that it
+// meets.
+fn walk(cargo: Cargo, is_upward: Bool) -> List<ContainerId> {
+  by_position = Map.of(cargo.keys(), id => (cargo[id].position, id))
+  levels: [Level; 2] = if is_upward { [:hold, :deck] } else { [:deck, :hold] }
+  var met = List<ContainerId>()
+  for bay in bays {
+    for level in levels {
+      for row in 0..row_count {
+        stack = StackId { bay, row: u8(row), level }
+        for step in 0..max_tiers {
+          tier = Tier(if is_upward { 1 + step } else { max_tiers - step })
+          met += Span.all.filter_map(span => by_position.get(Position { stack, span, tier }))
+        }
+      }
+    }
+  }
+
+  met
+}
+
+fn describe(id: ContainerId, container: Container, direction: Str) -> Text {
+  length = if cells(container.position).size == 2 { "long" } else { "short" }
+  "{id} {length} {container.kg} kg {direction} {container.position}"
+}
+
+// The lines that should be printed, with one space between words.
+fn Worked.lines(self, arriving: Cargo) -> List<Text> {
+  coming_off = walk(arriving, is_upward: false)
+  var lines: List<Text> = ["Unloaded: {@unloaded.size}"]
+  for id in coming_off {
+    if @unloaded.has(id) { lines.push(describe(id, arriving[id], "from")) }
+  }
+
+  lines.push("Lifted off temporarily: {@lifted.size}")
+  for id in coming_off {
+    reason = @lifted.get(id) else continue
+    why: Text = match reason {
+      :shifted => "shifted"
+      :blocking(:in_stack) => "in the way in its stack"
+      :blocking(:on_cover(cover)) => "on cover {cover}"
+    }
+
+    lines.push("{describe(id, arriving[id], "from")} back to {@departure[id].position} {why}")
+  }
+
+  lines.push("Covers opened: {@opened.size}")
+  lines += @opened.map(cover => "{cover}").sorted()
+
+  loaded = walk(@departure, is_upward: true).filter(id => not arriving.has(id))
+  lines.push("Loaded: {loaded.size}")
+  lines += loaded.map(id => describe(id, @departure[id], "to"))
+  lines.push("Aboard: {arriving.size} on arrival, {@departure.size} on departure")
+  lines
+}
+
+test "the printed lists say what the crane did, word for word" {
+  set_time_limit(120s)
+  for seed in 0..call_count {
+    call = any_call(seed)
+    :worked(worked) = by_crane(call) else continue
+    arrival = call.arrival()
+    printed = report.format(arrival, port_call.apply(arrival, call.moves))
+    expect printed.lines().map(line => line.words().list().join(" ")) == worked.lines(call.arriving)
   }
 }
 
