@@ -49,7 +49,7 @@ pub fn obstacles(plan: Plan, goals: [Position]) -> Map<ContainerId, Obstacle> {
 
 pub fn covers_to_open(layout: Layout, goals: [Position]) -> Set<CoverId> {
   claim every cover: CoverId {
-    result.has(cover) == any goal in goals { layout.cover_over(goal.stack) == cover }
+    result.has(cover) == any goal in goals { layout.lies_below(goal.stack, cover) }
   }
 
   var covers = Set<CoverId>()

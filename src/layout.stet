@@ -69,6 +69,13 @@ pub spec fn Layout.stands_on(self, id: StackId, cover: CoverId) -> Bool {
     and stack.cover == cover.number
 }
 
+pub spec fn Layout.lies_below(self, id: StackId, cover: CoverId) -> Bool {
+  id.level == :hold
+    and id.bay == cover.bay
+    and @stacks.get(id) is some(stack)
+    and stack.cover == cover.number
+}
+
 // Returns the cover that a deck stack stands on.
 pub fn Layout.cover_under(self, id: StackId) -> CoverId? {
   claim every cover: CoverId { (result == cover) == @stands_on(id, cover) }
@@ -78,6 +85,8 @@ pub fn Layout.cover_under(self, id: StackId) -> CoverId? {
 
 // Returns the cover that a hold stack lies below.
 pub fn Layout.cover_over(self, id: StackId) -> CoverId? {
+  claim every cover: CoverId { (result == cover) == @lies_below(id, cover) }
+
   if id.level == :hold { @cover_of(id) } else { none }
 }
 

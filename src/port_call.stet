@@ -29,11 +29,27 @@ pub data BadMoves { errors: List<MoveError> }
 pub data Overweight { overloads: List<Overload> }
 
 // A crane has to reach where each moved container stands, and where it's going.
-spec fn is_in_the_way(arrival: Plan, moves: Moves, at: Position) -> Bool {
+spec fn any_goal(arrival: Plan, moves: Moves, matches: fn(Position) -> Bool) -> Bool {
   any id, move in moves {
-    (arrival.cargo.get(id) is some(was) and blocks(arrival.layout, at, was.position))
-      or (move is :load(container) and blocks(arrival.layout, at, container.position))
-      or (move is :shift(position) and blocks(arrival.layout, at, position))
+    (arrival.cargo.get(id) is some(was) and matches(was.position))
+      or (move is :load(container) and matches(container.position))
+      or (move is :shift(position) and matches(position))
+  }
+}
+
+spec fn is_in_the_way(arrival: Plan, moves: Moves, at: Position) -> Bool {
+  any_goal(arrival, moves, goal => blocks(arrival.layout, at, goal))
+}
+
+spec fn is_worked_below(arrival: Plan, moves: Moves, cover: CoverId) -> Bool {
+  any_goal(arrival, moves, goal => arrival.layout.lies_below(goal.stack, cover))
+}
+
+spec fn PortCall.takes_off(self, id: ContainerId) -> Bool { @unloaded.has(id) or @lifted.has(id) }
+
+spec fn PortCall.is_open(self, at: Position) -> Bool {
+  every cover: CoverId {
+    if @departure.layout.lies_below(at.stack, cover) { @opened.has(cover) }
   }
 }
 
@@ -72,12 +88,41 @@ pub fn apply(arrival: Plan, moves: Moves) -> PortCall {
     }
   }
 
+  // Exactly the covers that have work below them are opened.
+  claim if succeeds {
+    every cover: CoverId {
+      result.opened.has(cover) == is_worked_below(arrival, moves, cover)
+    }
+  }
+
   // A container that no move names is left as it was, or may be lower if it was lifted.
   claim if succeeds {
     every id, was in arrival.cargo {
       moves.has(id)
         or (result.departure.cargo.get(id) is some(now)
           and if result.lifted.has(id) { is_lowered(was, now) } else { now == was })
+    }
+  }
+
+  // No cover is opened with a container still on it.
+  claim if succeeds {
+    every id, was in arrival.cargo {
+      every cover in result.opened {
+        if arrival.layout.stands_on(was.position.stack, cover) { result.takes_off(id) }
+      }
+    }
+  }
+
+  // No container comes out or goes in through a cover that's shut.
+  claim if succeeds {
+    every id, was in arrival.cargo {
+      if result.takes_off(id) { result.is_open(was.position) }
+    }
+  }
+
+  claim if succeeds {
+    every id, now in result.departure.cargo {
+      if result.lifted.has(id) or arrival.cargo.get(id) != now { result.is_open(now.position) }
     }
   }
 
