@@ -9,11 +9,11 @@ pub spec fn blocks(layout: Layout, at: Position, goal: Position) -> Bool {
   is_over(at, goal) or is_on_cover_over(layout, at.stack, goal.stack)
 }
 
-spec fn is_over(at: Position, goal: Position) -> Bool {
+pub spec fn is_over(at: Position, goal: Position) -> Bool {
   at.stack == goal.stack and at.tier >= goal.tier and at.span.overlaps(goal.span)
 }
 
-spec fn is_on_cover_over(layout: Layout, upper: StackId, lower: StackId) -> Bool {
+pub spec fn is_on_cover_over(layout: Layout, upper: StackId, lower: StackId) -> Bool {
   upper.level == :deck
     and lower.level == :hold
     and upper.bay == lower.bay
@@ -24,12 +24,27 @@ spec fn is_on_cover_over(layout: Layout, upper: StackId, lower: StackId) -> Bool
 
 pub type Obstacle = in_stack | on_cover(CoverId)
 
+// A container on a cover that has to open is put down to that, even if it's over a goal too.
+spec fn explains(layout: Layout, goals: [Position], at: Position, obstacle: Obstacle) -> Bool {
+  match obstacle {
+    :on_cover(cover) => layout.stands_on(at.stack, cover)
+      and any goal in goals { layout.lies_below(goal.stack, cover) }
+    :in_stack => (any goal in goals { is_over(at, goal) })
+      and every goal in goals { not is_on_cover_over(layout, at.stack, goal.stack) }
+  }
+}
+
 // Finds the containers that are in the way of any of the goals.
 pub fn obstacles(plan: Plan, goals: [Position]) -> Map<ContainerId, Obstacle> {
   claim every id: ContainerId {
     result.has(id)
       == (plan.cargo.get(id) is some(container)
         and any goal in goals { blocks(plan.layout, container.position, goal) })
+  }
+
+  claim every id, obstacle in result {
+    plan.cargo.get(id) is some(container)
+      and explains(plan.layout, goals, container.position, obstacle)
   }
 
   opened = covers_to_open(plan.layout, goals)

@@ -1,6 +1,6 @@
 // Applies a port's moves to a plan. All that comes off does so before anything goes on, so the
 // order of the moves doesn't matter.
-import ./access { Obstacle, blocks }
+import ./access { Obstacle, blocks, is_on_cover_over, is_over }
 import ./layout { CoverId }
 import ./plan { Cargo, Container, ContainerId, Plan }
 import ./position { Position }
@@ -45,6 +45,25 @@ spec fn is_worked_below(arrival: Plan, moves: Moves, cover: CoverId) -> Bool {
   any_goal(arrival, moves, goal => arrival.layout.lies_below(goal.stack, cover))
 }
 
+// Where several reasons are true, a shift comes first, and then a cover.
+spec fn is_reason(arrival: Plan, moves: Moves, id: ContainerId, reason: LiftReason) -> Bool {
+  was = arrival.cargo.get(id) else return false
+  at = was.position
+  match reason {
+    :shifted => moves.get(id) is some(:shift(_))
+    :blocking(:on_cover(cover)) => not moves.has(id)
+      and arrival.layout.stands_on(at.stack, cover)
+      and is_worked_below(arrival, moves, cover)
+    :blocking(:in_stack) => not moves.has(id)
+      and any_goal(arrival, moves, goal => is_over(at, goal))
+      and not any_goal(
+        arrival,
+        moves,
+        goal => is_on_cover_over(arrival.layout, at.stack, goal.stack),
+      )
+  }
+}
+
 spec fn PortCall.takes_off(self, id: ContainerId) -> Bool { @unloaded.has(id) or @lifted.has(id) }
 
 spec fn PortCall.is_open(self, at: Position) -> Bool {
@@ -86,6 +105,10 @@ pub fn apply(arrival: Plan, moves: Moves) -> PortCall {
           and (moves.get(id) is some(:shift(_))
             or (not moves.has(id) and is_in_the_way(arrival, moves, was.position))))
     }
+  }
+
+  claim if succeeds {
+    every id, reason in result.lifted { is_reason(arrival, moves, id, reason) }
   }
 
   // Exactly the covers that have work below them are opened.
@@ -210,6 +233,13 @@ fn lifted_by(moves: Moves, obstacles: Map<ContainerId, Obstacle>) -> Map<Contain
   claim every id: ContainerId {
     result.has(id)
       == if moves.get(id) is some(move) { move is :shift(_) } else { obstacles.has(id) }
+  }
+
+  claim every id, reason in result {
+    match reason {
+      :shifted => moves.get(id) is some(:shift(_))
+      :blocking(obstacle) => not moves.has(id) and obstacles.get(id) == obstacle
+    }
   }
 
   var lifted = Map<ContainerId, LiftReason>()
