@@ -122,6 +122,6 @@ pub proof fn load_on_top_is_cleared(
   claim blocks(plan.layout, plan.cargo[upper].position, goal)
 }
 
-spec fn rests_on(upper: Container, lower: Container) -> Bool {
+pub spec fn rests_on(upper: Container, lower: Container) -> Bool {
   is_over(upper.position, lower.position) and upper.position.tier == lower.position.tier + 1
 }

@@ -1,6 +1,6 @@
 // Applies a port's moves to a plan. All that comes off does so before anything goes on, so the
 // order of the moves doesn't matter.
-import ./access { Obstacle, blocks, is_on_cover_over, is_over }
+import ./access { Obstacle, blocks, is_on_cover_over, is_over, rests_on }
 import ./layout { CoverId }
 import ./plan { Cargo, Container, ContainerId, Plan }
 import ./position { Position }
@@ -124,6 +124,15 @@ pub fn apply(arrival: Plan, moves: Moves) -> PortCall {
       moves.has(id)
         or (result.departure.cargo.get(id) is some(now)
           and if result.lifted.has(id) { is_lowered(was, now) } else { now == was })
+    }
+  }
+
+  // No container is pulled out from under one that stays in place.
+  claim if succeeds {
+    every lower_id, lower in arrival.cargo {
+      every upper_id, upper in arrival.cargo {
+        if result.takes_off(lower_id) and rests_on(upper, lower) { result.takes_off(upper_id) }
+      }
     }
   }
 
