@@ -38,6 +38,9 @@ table Outcome | exit_code: u8 {
 
 data Failure { outcome: Outcome, messages: List<Text> }
 
+// No command writes in any other way.
+claim never uses files except [files.read, save]
+
 fn main() -> u8 {
   command = cli.read<Command>("stow") catch e { return cli.report(e) }
   run(command) catch failure {
@@ -63,6 +66,31 @@ fn apply(arrival_path: Path, moves_path: Path, out: Path?) {
   }
 
   claim never uses files except [files.read, save]
+
+  // It's saved at --out, once that's known to be neither of the inputs.
+  claim before save(_, path) {
+    out == path
+      and io.is_same_file(arrival_path, path) returned false
+      and io.is_same_file(moves_path, path) returned false
+  }
+
+  // The port call is that of the plan and the moves that were read.
+  claim before port_call.apply(plan, moves) {
+    (last read_plan(arrival_path) returned read and identical(plan, read))
+      and (last read_moves(moves_path) returned listed and identical(moves, listed))
+  }
+
+  // Nothing is printed but that call's lists, and not until its plan is saved.
+  claim before report.format(plan, reported) {
+    (last read_plan(arrival_path) returned read and identical(plan, read))
+      and (last port_call.apply returned call and identical(reported, call))
+  }
+
+  claim before print(text) {
+    (last report.format returned lists and text == lists) and (out is none or save returned _)
+  }
+
+  claim if succeeds { print returned _ }
 
   if out is some(path) {
     refuse_overwriting(arrival_path, path)
@@ -97,6 +125,13 @@ fn show(path: Path) {
 }
 
 fn pack(path: Path, out: Path) {
+  claim before save(plan, to) {
+    to == out
+      and io.is_same_file(path, to) returned false
+      and last plan_text.parse returned parsed
+      and identical(plan, parsed)
+  }
+
   refuse_overwriting(path, out)
   file = read_file(path)
   plan = plan_text.parse(file) catch e {
@@ -142,12 +177,25 @@ fn refuse_overwriting(input: Path, out: Path) {
 }
 
 fn save(plan: Plan, out: Path) {
+  // It writes only by `io.save`, which leaves the old file or the whole new one.
+  claim never uses files except [io.save]
+  claim before io.save(path, bytes, _) {
+    path == out
+      and last plan_file.encode(encoded) returned file
+      and identical(encoded, plan)
+      and bytes == file
+  }
+
+  claim if succeeds { io.save returned _ }
+
   io.save(out, plan_file.encode(plan)) catch e {
     fail Failure { outcome: :not_written, messages: [e.unquoted()] }
   }
 }
 
 fn print(text: Str) {
+  claim if succeeds { io.printed() == text.bytes }
+
   io.with_stdout(add => add(text)) catch e {
     fail Failure { outcome: :not_written, messages: ["the output is incomplete: {e.unquoted()}"] }
   }

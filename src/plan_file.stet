@@ -85,6 +85,8 @@ fn bad_field(name: Str, input: Cursor, size: Int) -> FileError {
 
 // What's proved of a plan only helps if the file holds that plan, so it's read back to make sure.
 pub fn encode(plan: Plan) -> List<u8> {
+  claim decode(result) succeeds and decode(result) == plan
+
   file = write_file(plan)
   read = decode(file) catch _ { panic("the encoded plan can't be read back") }
   if read.cargo != plan.cargo or read.layout != plan.layout {
