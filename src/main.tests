@@ -1,4 +1,5 @@
 // These tests run the real main on a simulated machine.
+import crc
 import server/scenarios { CommandResult, check_all_or_nothing, run_command, write_file }
 
 const arrival = """
@@ -123,6 +124,62 @@ test "refused moves print no lists, and leave the output file as it was" with sc
   })
 }
 
+test "a refusal lists all the mistakes of the first kind, and no others" with scenarios {
+  with_tool(() => {
+    var bad = "load N long 111 02-01-D2\n"
+    write_file("bad", bad)
+    expect run_command("apply in.stow bad") == failed(1, [
+      "bad: on departure, stack 02-01-D bears 151 kg, which is 51 kg over its limit of 100 kg",
+      "bad: on departure, cover 02-C1 bears 151 kg, which is 1 kg over its limit of 150 kg",
+    ])
+
+    bad.add("unload A\nload M long 1 02-01-D3\n")
+    write_file("bad", bad)
+    expect run_command("apply in.stow bad") == failed(1, [
+      "bad: on departure, M is at 02-01-D3, which this ship doesn't have",
+      "bad: on departure, L at 02-01-H2 has no support:"
+        + " it needs a long container or two short ones right below it",
+    ])
+
+    bad.add("unload X\nunload Y\n")
+    write_file("bad", bad)
+    expect run_command("apply in.stow bad")
+      == failed(1, ["bad: X isn't aboard", "bad: Y isn't aboard"])
+
+    bad.add("unload X\nunload A\n")
+    write_file("bad", bad)
+    expect run_command("apply in.stow bad")
+      == failed(1, ["bad:6: X already has a move", "bad:7: A already has a move"])
+  })
+}
+
+// A sealed file has the right checksum for its damage.
+table Damage    | offset: Int | byte: u8 | is_sealed: Bool | message: Str {
+  weight        | 32          | 11       | false           | "the file is damaged or cut short: its checksum is wrong"
+  no_such_cover | 19          | 2        | true            | "stack 02-01-H names cover 02-C2, which isn't listed before it"
+  off_the_cover | 53          | 0        | true            | "stacks 02-01-D and 02-01-H share a row, but not a cover"
+  floating      | 62          | 2        | true            | "D at 02-01-D2 has no support: it needs a long container or two short ones right below it"
+  overlapping   | 44          | 1        | true            | "L at 02-01-H1 shares a position with A"
+}
+
+test "each command refuses a damaged plan, and leaves the output file as it was" with scenarios {
+  damage = each(Damage.all)
+  command = each("show bad", "apply bad moves -o out")
+  var file = plan_file.encode(plan_text.parse(arrival))
+  file[damage.offset] = damage.byte
+  if damage.is_sealed {
+    file.truncate(file.size - 4)
+    file.put_be32(crc.crc32(0, file))
+  }
+
+  with_tool(() => {
+    write_file("bad", file)
+    write_file("out", "earlier")
+    expect run_command(command) == failed(1, ["bad: {damage.message}"])
+    expect scenarios.read_file("out") == "earlier"
+  })
+}
+
 test "apply overwrites neither of its inputs" with scenarios {
   input = each("in.stow", "moves")
   with_tool(() => {
@@ -141,4 +198,19 @@ test "whatever fails, apply writes all of the plan or none" with scenarios {
   with_tool(() => check_all_or_nothing("apply in.stow moves -o out", reads: [
     "show out", "show in.stow",
   ]))
+}
+
+test "--out replaces an earlier plan" with scenarios {
+  with_tool(() => {
+    expect run_command("pack in.txt -o out") == CommandResult {}
+    expect run_command("apply in.stow moves -o out") == CommandResult { stdout: lists }
+    expect run_command("show out").stdout == arrival.replace("A short 10", "N short 5")
+  })
+}
+
+test "whatever fails, an earlier plan is kept whole or replaced whole" with scenarios {
+  with_tool(() => {
+    expect run_command("pack in.txt -o out") == CommandResult {}
+    check_all_or_nothing("apply in.stow moves -o out", reads: ["show out", "show in.stow"])
+  })
 }

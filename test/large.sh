@@ -37,6 +37,16 @@ Loaded: 256
 Aboard: 277503 on arrival, 277503 on departure
 END
 
+# Covers, rows and tiers are listed by number, though as text 10 would come before 9.
+awk '/^[A-Z]/ { section = $1; next }
+  section == "Covers" && $1 != "02-C" ++covers { print "out of order: " $0; exit 1 }
+  section == "Lifted" {
+    split($6, part, "-")
+    rank = ((part[3] ~ /^H/) * 256 + part[2]) * 256 + 255 - substr(part[3], 2)
+    if (rank < last) { print "out of order: " $0; exit 1 }
+    last = rank
+  }' lists
+
 # Every arriving container is in the departure plan or the unloaded list, and only once.
 "$PROGRAM" show departure.stow > departure.txt
 awk '$1 == "container" { print $2 }' arrival.txt | sort > arrived

@@ -40,6 +40,23 @@ expect_text out 'container ONEU3000066 long 9000 02-01-D1'
 ln -s plan.txt link
 expect_exit 2 "$PROGRAM" pack plan.txt --out link
 expect_text err 'would overwrite'
+cp arrival.stow original.stow
+ln -s arrival.stow soft
+ln arrival.stow hard
+for name in soft hard; do
+  expect_exit 2 "$PROGRAM" apply arrival.stow "$example/moves.txt" --out $name
+  expect_exit 2 "$PROGRAM" apply $name "$example/moves.txt" --out arrival.stow
+done
+cmp original.stow arrival.stow
+
+# Lists that can't be printed aren't lost quietly, and their plan is already saved.
+if [ -w /dev/full ]; then
+  code=0
+  "$PROGRAM" apply arrival.stow "$example/moves.txt" --out again.stow > /dev/full 2> err || code=$?
+  [ "$code" = 3 ]
+  expect_text err 'the output is incomplete'
+  cmp departure.stow again.stow
+fi
 
 expect_exit 2 "$PROGRAM" show missing
 expect_text err 'no such file or folder'
