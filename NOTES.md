@@ -29,6 +29,8 @@
   weight that equals its limit is allowed.
 - Loading into the hold opens a cover just as unloading does, even if the cover is bare.
 - A container can't be unloaded and loaded in one call. That's a `shift`, which is listed as lifted.
+- A lifted container is listed with one reason. If several are true, a shift comes first, then the
+  cover that it stands on, and then its own stack.
 - An id's check digit isn't tested, since owners' own containers may not have a valid one.
 - `pack` and `show` accept an overweight plan, and `show` warns of it. Every command refuses a plan
   in which containers overlap or lack support.

@@ -67,13 +67,36 @@ For every list of moves that's accepted:
 - The lifted containers are exactly those that are shifted, and those that stay aboard but are in or
   above a position to be reached, or on the cover over it. So the deck above a worked hold stack is
   cleared, and nothing is lifted with another left on top.
+- The reason for each lift is true. Where several are, it's a shift first, and then a cover.
+- The covers opened are exactly those that a move takes a container from below, or sends one below.
+  None is opened with a container on it, and no container passes through one that's shut.
 - A container that no move names stays where it was, unless it's lifted. Then it may be lower in the
   same stack.
 - No stack or cover departs over its weight limit.
-- `apply` saves nothing but the plan of an accepted list.
+
+In the lists, up to the point where they're put into words:
+- Each container that's unloaded, lifted or loaded, and each cover that's opened, is in its list
+  exactly once, and nothing else is.
+- Containers go bay by bay. What comes off has the deck before the hold and each stack from the top.
+  What's loaded has the hold before the deck and each stack from the bottom. That's within each list,
+  and says nothing of how the lists interleave.
+
+In the commands:
+- `apply` saves nothing but the plan of an accepted list, and only at `--out`.
+- If it succeeds, it has printed the lists of those same moves. With `--out`, it doesn't print them
+  until the plan is saved.
+- `apply` and `pack` save only after the system has said that `--out` is none of their inputs.
+  Another program could still swap the files in between.
 
 **Checked on every run:** the bytes to be saved read back as the same plan.
 
-**Only tested:** that workable moves are accepted and lifted containers go as low as they can (against
-a model of a crane), reading the files, printing the lists with their reasons and covers, that inputs
-aren't overwritten, and that a crash leaves a whole plan or none.
+**Only tested:**
+- That workable moves are accepted, that lifted containers go as low as they can, and the text of the
+  lists: that each entry is printed in its turn, with the right weight, positions and reason. These
+  are compared with a model of a crane, in 5,000 port calls on small random ships. Their stacks differ
+  in height and limit, and a row may lack its hold stack or its deck stack.
+- The order of covers, of rows within a bay, and of the two ends of a tier.
+- That the files are read as they're meant, and that damaged ones are refused. The proofs start from
+  the plan and the moves that were read.
+- What `show` prints, the messages of a refusal, and the exit codes.
+- That a crash leaves the earlier file or the whole new plan.
