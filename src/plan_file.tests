@@ -1,4 +1,5 @@
 import codec
+import ./plan_text
 import ./samples { cargo_of, ship }
 
 // Written by hand from FORMAT.md, with a checksum from zlib.
@@ -48,6 +49,28 @@ test "a plan reads back the same, and its bytes don't depend on the cargo's orde
   read = decode(encode(one))
   expect read.cargo == one.cargo and read.layout.stacks == one.layout.stacks
   expect encode(one) == encode(other)
+}
+
+test "bays, covers, stacks and containers are written in order, however they were listed" {
+  in_order = """
+    cover 02-C9 max 1
+    cover 02-C10 max 2
+    stack 02-01-H tiers 2 max 3 cover 10
+      container C short 1 01-01-H1
+      container B short 1 03-01-H1
+      container A short 1 01-01-H2
+    stack 02-01-D tiers 1 max 4 cover 10
+    stack 02-02-H tiers 1 max 5 cover 9
+
+    stack 06-01-D tiers 1 max 6
+
+    """
+
+  // Covers still have to come before the stacks that name them.
+  backward = in_order.lines().reversed().sorted_by(line => not line.starts_with("cover"))
+  file = encode(plan_text.parse(backward.join("\n")))
+  expect file == encode(plan_text.parse(in_order))
+  expect plan_text.format(decode(file)) == in_order
 }
 
 test "a changed bit or a missing end is always noticed" {
