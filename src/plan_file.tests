@@ -62,7 +62,8 @@ test "bays, covers, stacks and containers are written in order, however they wer
     stack 02-01-D tiers 1 max 4 cover 10
     stack 02-02-H tiers 1 max 5 cover 9
 
-    stack 06-01-D tiers 1 max 6
+    cover 06-C1 max 6
+    stack 06-01-D tiers 1 max 7
 
     """
 
