@@ -103,6 +103,16 @@ test "without --out, apply only checks the moves" with scenarios {
   })
 }
 
+test "a comment doesn't hide the rest of a file whose lines end in CR" with scenarios {
+  with_tool(() => {
+    write_file("cr.txt", "# Arrival\n{arrival}".replace("\n", "\r"))
+    write_file("cr_moves", "# Singapore\n{moves}".replace("\n", "\r"))
+    expect run_command("apply in.stow cr_moves -o out") == CommandResult { stdout: lists }
+    expect run_command("pack cr.txt -o out") == CommandResult {}
+    expect run_command("show out") == CommandResult { stdout: arrival }
+  })
+}
+
 table Refused | moves: Str                | message: Str {
   misspelled  | "\nunload a"              | "bad:2: expected an id of 1 to 11 capital letters and digits, but found \"a\""
   absent      | "unload X"                | "bad: X isn't aboard"
