@@ -31,6 +31,8 @@
 - A container can't be unloaded and loaded in one call. That's a `shift`, which is listed as lifted.
 - A lifted container is listed with one reason. If several are true, a shift comes first, then the
   cover that it stands on, and then its own stack.
+- In the text files, a line and its comment end at LF, CR LF or CR, or at any other of Unicode's line
+  endings: VT, FF, NEL, LS and PS.
 - An id's check digit isn't tested, since owners' own containers may not have a valid one.
 - `pack` and `show` accept an overweight plan, and `show` warns of it. Every command refuses a plan
   in which containers overlap or lack support.

@@ -1,4 +1,5 @@
 // What the two text formats share: lines of words, # comments, and the words for a container.
+import unicode
 import ./plan { Container, ContainerId, Weight }
 import ./position { Position, parse_position }
 
@@ -10,15 +11,20 @@ pub data BadLines { mistakes: List<(Int, Mistake)> }  // with their line numbers
 // all.
 pub fn each_line(file: [u8], read: fn([Str]) fails Mistake) {
   // Spreadsheets may write a byte-order mark, and a comment may be in any encoding.
-  text = file.utf8_lossy()
+  text = file.utf8_lossy().trim_prefix("\u{feff}").replace("\r\n", "\n")
   var mistakes = List<(Int, Mistake)>()
-  for index, line in text.trim_prefix("\u{feff}").lines() {
+  for index, line in unicode.split_where(text, ends_line) {
     words = line.cut('#').0.words().list()
     if words.is_empty() { continue }
     read(words) catch mistake { mistakes.push((index + 1, mistake)) }
   }
 
   if not mistakes.is_empty() { fail BadLines { mistakes } }
+}
+
+// `Str.lines` knows only LF, so with it a comment could hide what an editor shows as the next line.
+fn ends_line(char: Char) -> Bool {
+  char is '\n' | '\r' | '\u{b}' | '\u{c}' | '\u{85}' | '\u{2028}' | '\u{2029}'
 }
 
 pub fn expected(what: Str, found: Str) -> Mistake {
