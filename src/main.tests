@@ -58,6 +58,16 @@ test "pack writes nothing if the text is wrong" with scenarios {
   })
 }
 
+// An empty text is what `pack` gets in a pipe from a `show` that failed.
+test "a text with no ship in it doesn't replace a plan" with scenarios {
+  nothing = each("", "# Arrival\n", "cover 02-C1 max 150\n")
+  with_tool(() => {
+    write_file("bad.txt", nothing)
+    expect run_command("pack bad.txt -o in.stow") == failed(1, ["bad.txt: the ship has no stacks"])
+    expect run_command("show in.stow") == CommandResult { stdout: arrival }
+  })
+}
+
 test "each kind of failure has its exit code" with scenarios {
   with_tool(() => {
     expect run_command("show in.txt") == failed(1, ["in.txt: this isn't a binary stowage plan"])
