@@ -13,6 +13,7 @@ pub data Container { kg: Weight, position: Position }
 pub type Cargo = Map<ContainerId, Container>
 
 pub type Plan { pub readonly layout: Layout, pub readonly cargo: Cargo }
+  claim not @layout.stacks.is_empty()  // Otherwise an empty file would pass for a ship.
   claim is_aboard(@layout, @cargo)
   claim shares_nothing(@cargo)
   claim is_supported(@cargo)
