@@ -16,6 +16,7 @@ Numbers are unsigned and big-endian, and weights are in kilograms. There's no pa
 - An id is 1 to 11 capital letters and digits, in ASCII.
 - A hold stack names the cover that it lies below, and a deck stack the one that it stands on. The
   two stacks of a row name the same cover. Only a deck stack with no hold below it may have none.
+- The ship has at least one stack, though it may have no containers.
 - No bay, cover, stack or container id is listed twice.
 
 Records are read in any order. They're written in ascending order of bay, cover number, row, level,

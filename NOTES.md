@@ -35,7 +35,7 @@
   endings: VT, FF, NEL, LS and PS.
 - An id's check digit isn't tested, since owners' own containers may not have a valid one.
 - `pack` and `show` accept an overweight plan, and `show` warns of it. Every command refuses a plan
-  in which containers overlap or lack support.
+  in which containers overlap or lack support, or the ship has no stacks.
 - `--out` replaces an existing file, unless it's one of the command's inputs.
 - A refusal lists all the mistakes of the first kind that it finds: bad lines, then moves that don't
   match the cargo, then positions and support, then weights.

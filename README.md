@@ -58,6 +58,7 @@ See [example/arrival.txt](example/arrival.txt). A cover is listed before the sta
 
 ## What's proved
 In every plan that's accepted, on arrival or departure:
+- The ship has at least one stack, so an empty file is never taken for a plan.
 - Each container is in a position that the ship has, no two share one, and each has support.
 
 For every list of moves that's accepted:

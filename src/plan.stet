@@ -19,6 +19,7 @@ pub type Plan { pub readonly layout: Layout, pub readonly cargo: Cargo }
   claim is_supported(@cargo)
 
 pub type Fault =
+  | no_stacks
   | no_such_position(ContainerId, Position)
   | shared_position(ContainerId, Position, other: ContainerId)
   | unsupported(ContainerId, Position)
@@ -63,14 +64,18 @@ spec fn is_beneath(cargo: Cargo, at: Position, span: Span) -> Bool {
   }
 }
 
-// Fails with every fault that it finds.
+// Fails with every fault that it finds, or with just `no_stacks` if there's no ship.
 pub fn Plan.new(take layout: Layout, take cargo: Cargo) -> Plan {
   claim succeeds
-    == (is_aboard(old layout, old cargo) and shares_nothing(old cargo) and is_supported(old cargo))
+    == (not (old layout).stacks.is_empty()
+      and is_aboard(old layout, old cargo)
+      and shares_nothing(old cargo)
+      and is_supported(old cargo))
   claim if succeeds {
     identical(result.layout, old layout) and identical(result.cargo, old cargo)
   }
 
+  if layout.stacks.is_empty() { fail Unsound { faults: [:no_stacks] } }
   faults = position_faults(layout, cargo) + sharing_faults(cargo) + support_faults(cargo)
   if not faults.is_empty() { fail Unsound { faults } }
   Plan { layout, cargo }
@@ -177,6 +182,7 @@ pub fn Occupants.overlapping(self, position: Position) -> ContainerId? {
 pub Fault is Shown {
   fn text(self) -> Text {
     match self {
+      :no_stacks => "the ship has no stacks"
       :no_such_position(id, position) => "{id} is at {position}, which this ship doesn't have"
       :shared_position(id, position, other) => "{id} at {position} shares a position with {other}"
       :unsupported(id, position) => {

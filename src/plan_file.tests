@@ -111,6 +111,10 @@ test "a wrong file with a right checksum is refused" {
   expect refusal(sealed(body)) == damage.message
 }
 
+test "a file with no stacks is refused" {
+  expect refusal(sealed(concat(["STOW", [u8(1), 0, 0]]))) == "the ship has no stacks"
+}
+
 test "a bay is listed once" {
   var body = sample_body()
   body[6] = 2
