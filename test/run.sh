@@ -58,6 +58,13 @@ if [ -w /dev/full ]; then
   cmp departure.stow again.stow
 fi
 
+# The plan and the lists can't share a file. `expect_exit` sends standard output to the file out.
+for name in /dev/stdout out; do
+  expect_exit 2 "$PROGRAM" apply arrival.stow "$example/moves.txt" --out $name
+  expect_text err "$name is also standard output"
+  [ ! -s out ]
+done
+
 expect_exit 2 "$PROGRAM" show missing
 expect_text err 'no such file or folder'
 
