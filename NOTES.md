@@ -37,6 +37,8 @@
 - `pack` and `show` accept an overweight plan, and `show` warns of it. Every command refuses a plan
   in which containers overlap or lack support, or the ship has no stacks.
 - `--out` replaces an existing file, unless it's one of the command's inputs.
+- `apply` and `show` don't start if their standard output is a file that they read or save, or the
+  pipe that `--out` names. The exit code is 2. A terminal or /dev/null may be both.
 - A refusal lists all the mistakes of the first kind that it finds: bad lines, then moves that don't
   match the cargo, then positions and support, then weights.
 - The lists go bay by bay. What comes off is listed deck first and from the top, and what's loaded

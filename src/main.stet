@@ -95,7 +95,11 @@ fn apply(arrival_path: Path, moves_path: Path, out: Path?) {
   if out is some(path) {
     refuse_overwriting(arrival_path, path)
     refuse_overwriting(moves_path, path)
+    refuse_printing_into(path)
   }
+
+  refuse_printing_into(arrival_path)
+  refuse_printing_into(moves_path)
 
   arrival = read_plan(arrival_path)
   call = make_moves(arrival, read_moves(moves_path), moves_path)
@@ -119,6 +123,7 @@ fn make_moves(arrival: Plan, moves: Moves, moves_path: Path) -> PortCall {
 }
 
 fn show(path: Path) {
+  refuse_printing_into(path)
   plan = read_plan(path)
   print(plan_text.format(plan))
   for overload in weight.overloads(plan) { warn("warning: {overload}") }
@@ -173,6 +178,18 @@ fn refuse_overwriting(input: Path, out: Path) {
 
   if is_same {
     fail Failure { outcome: :not_started, messages: ["--out would overwrite {input}"] }
+  }
+}
+
+// A terminal or /dev/null is let off, since it keeps nothing that could be damaged.
+fn refuse_printing_into(path: Path) {
+  is_at_risk = (io.is_same_file("/dev/stdout", path)
+      and io.stat(path)?.kind != :char_device) catch e {
+    fail Failure { outcome: :not_started, messages: [e.unquoted()] }
+  }
+
+  if is_at_risk {
+    fail Failure { outcome: :not_started, messages: ["{path} is also standard output"] }
   }
 }
 
