@@ -12,6 +12,14 @@
   departure has to be within every limit, even where no move touched it.
 - **Does the order of the moves matter?** Taken as no: all that comes off does so before anything
   goes on. So a container that's unloaded here is never listed as lifted.
+- **Should the text files have an end marker?** Taken as no. So a list of moves or a plan as text that
+  has lost its last lines is accepted as a shorter one, and an empty list as a call with no moves.
+  An `end` line would catch that, but every file would need one.
+- **Does the quay need one sequence for the crane?** Taken as no. The lists don't say how unloads and
+  lifts interleave, or in what order lifted containers go back among the loads. Reading the lifted
+  list backward isn't always right: if two are swapped by shifts, it puts the upper one back first.
+- **May a load take the position of a container that stays?** Only if that one is lifted and finds
+  room lower down. It then moves without a `shift`, and is listed as lifted. Otherwise it's refused.
 
 ## Rules that must always hold
 1. No two containers share a position, and a long one takes up both of its short positions.

@@ -26,8 +26,9 @@ Without `--out`, `apply` only checks the moves and prints the lists:
       TGHU4000100  long    8000 kg  to 02-03-D2
     Aboard: 8 on arrival, 8 on departure
 
-If any move is refused, nothing is written. The exit code is 1 for a refused plan or list of moves,
-2 for a wrong command line or a file that can't be read, and 3 for output that can't be written.
+If any move is refused, nothing is written, so an earlier file at `--out` is still there.
+The exit code is 1 for a refused plan or list of moves, 2 for a wrong command line or a file that
+can't be read, and 3 for output that can't be written.
 
 ## Positions
 `06-03-D2` is bay 06, row 03, and the second tier on deck. `H` is the hold, and tiers count up from 1.
@@ -80,7 +81,7 @@ In the lists, up to the point where they're put into words:
   exactly once, and nothing else is.
 - Containers go bay by bay. What comes off has the deck before the hold and each stack from the top.
   What's loaded has the hold before the deck and each stack from the bottom. That's within each list,
-  and says nothing of how the lists interleave.
+  and says nothing of how the lists interleave, or of the order in which lifted containers go back.
 
 In the commands:
 - `apply` saves nothing but the plan of an accepted list, and only at `--out`.
@@ -97,7 +98,9 @@ In the commands:
   are compared with a model of a crane, in 5,000 port calls on small random ships. Their stacks differ
   in height and limit, and a row may lack its hold stack or its deck stack.
 - The order of covers, of rows within a bay, and of the two ends of a tier.
-- That the files are read as they're meant, and that damaged ones are refused. The proofs start from
-  the plan and the moves that were read.
+- That the files are read as they're meant, and that a damaged binary plan is refused. The proofs
+  start from the plan and the moves that were read. A text file has no checksum, so one that has lost
+  some lines may still be accepted.
+- That nothing is printed into a file that the command reads or saves.
 - What `show` prints, the messages of a refusal, and the exit codes.
 - That a crash leaves the earlier file or the whole new plan.
