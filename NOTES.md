@@ -1,55 +1,60 @@
 # Notes
 
 ## Open questions about the spec
-- **Where does a lifted container go back?** The spec doesn't say. It returns to its own stack and
-  end, in the lowest free tier, and never higher than it was. The planner can name another position
-  with a `shift`.
-- **May a short container stand on a long one?** Taken as no, since a long one has no corner posts
-  in its middle. A long one may stand on two short ones.
-- **Who supplies the weight limits, and for what?** Taken to be the ship's file, with one limit for
-  each stack and one for each hatch cover.
-- **What if the ship arrives overweight?** The plan is read, so that the moves can mend it. The
-  departure has to be within every limit, even where no move touched it.
-- **Does the order of the moves matter?** Taken as no: all that comes off does so before anything
-  goes on. So a container that's unloaded here is never listed as lifted.
-- **Should the text files have an end marker?** Taken as no. So a list of moves or a plan as text that
-  has lost its last lines is accepted as a shorter one, and an empty list as a call with no moves.
-  An `end` line would catch that, but every file would need one.
-- **Does the quay need one sequence for the crane?** Taken as no. The lists don't say how unloads and
-  lifts interleave, or in what order lifted containers go back among the loads. Reading the lifted
-  list backward isn't always right: if two are swapped by shifts, it puts the upper one back first.
-- **May a load take the position of a container that stays?** Only if that one is lifted and finds
-  room lower down. It then moves without a `shift`, and is listed as lifted. Otherwise it's refused.
+- **May a `ports` line in the moves be empty, to cancel every call?** Taken as no: it has 1 to 255
+  calls, as in a plan. So a plan loses its last call only by making it, with `--port`.
+- **Is a `--port` that isn't a code at all, such as `sgsin`, a wrong command line?** Taken as no. It's
+  refused like any other port that isn't due, with exit code 1 and the name of the one that is.
 
 ## Rules that must always hold
 1. No two containers share a position, and a long one takes up both of its short positions.
 2. No container is left without support.
 3. Nothing is reached until all that's above it is off, and below a hatch that means everything on
-   the cover. No other container is lifted or changes its position, unless a move names it.
+   the cover. No other container is lifted or changes its position, unless a move names it or
+   it's for the port of this call.
 4. Every arriving container appears exactly once, in the departure plan or in the unloaded list.
 5. No stack or hatch cover departs over its weight limit.
 6. A refused list of moves, a damaged file or a crash never leaves a wrong or partial plan, and the
    arrival plan is never overwritten.
+7. No container is carried past its port: all that arrive for a call are unloaded at it, and every
+   departing container's port is still to come.
+8. No container's port is lost or changed by a lift, a shift or being saved.
+9. The overstows list has every departing container that blocks one due earlier, and no other.
 
 ## Other rules
 - All containers are one tier high, and every bay has two short positions.
+- The weight limits come from the ship's file. A ship may arrive overweight, so that the moves can
+  mend it, but has to depart within every limit, even where no move touched it.
 - A stack's limit is for all that's in it, at both ends. A cover's is for the deck stacks on it. A
   weight that equals its limit is allowed.
 - Loading into the hold opens a cover just as unloading does, even if the cover is bare.
+- All that comes off does so before anything goes on, so a container that's unloaded is never listed
+  as lifted.
 - A container can't be unloaded and loaded in one call. That's a `shift`, which is listed as lifted.
+  One that's for the port of this call can't be shifted or loaded again.
+- A load may take the position of a container that stays only if that one is lifted and finds room
+  lower down. It then moves without a `shift`, and is listed as lifted.
 - A lifted container is listed with one reason. If several are true, a shift comes first, then the
   cover that it stands on, and then its own stack.
 - In the text files, a line and its comment end at LF, CR LF or CR, or at any other of Unicode's line
   endings: VT, FF, NEL, LS and PS.
+- The text files have no end marker, and an empty list of moves is a call with no moves.
+- A `ports` line may be anywhere in its file. A port may repeat, even twice in a row, and `--port`
+  makes just one call.
+- Overstows go by the departure's calls. One isn't `new` if on arrival it blocked a container for the
+  listed port that's still aboard, even if that wasn't an overstow then, or it now blocks another.
 - An id's check digit isn't tested, since owners' own containers may not have a valid one.
 - `pack` and `show` accept an overweight plan, and `show` warns of it. Every command refuses a plan
-  in which containers overlap or lack support, or the ship has no stacks.
+  in which containers overlap or lack support, a container's port isn't among the calls, or the ship
+  has no stacks.
 - `--out` replaces an existing file, unless it's one of the command's inputs.
 - `apply` and `show` don't start if their standard output is a file that they read or save, or the
   pipe that `--out` names. The exit code is 2. A terminal or /dev/null may be both.
-- A refusal lists all the mistakes of the first kind that it finds: bad lines, then moves that don't
-  match the cargo, then positions and support, then weights.
+- A refusal lists all the mistakes of the first kind that it finds: bad lines, then a `--port` that
+  isn't due, then moves that don't match the cargo (such as a shift of a container for this port),
+  then positions, support and ports that aren't among the calls, then weights.
 - The lists go bay by bay. What comes off is listed deck first and from the top, and what's loaded
-  is listed hold first and from the bottom. They aren't a crane's schedule, since the lists interleave.
+  is listed hold first and from the bottom. They aren't a crane's schedule, since the lists interleave,
+  and they don't say in what order lifted containers go back.
 - The plan is saved before the lists are printed, so exit code 3 can mean a saved plan with lost
   lists. Running the command again gives both.
