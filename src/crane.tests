@@ -111,7 +111,11 @@ fn by_crane(call: Call) -> Outcome {
     match move {
       :unload => unloaded[id] = arriving[id]
       :load(container) => sent[id] = container
-      :shift(position) => sent[id] = Container { kg: arriving[id].kg, position }
+      :shift(position) => sent[id] = Container {
+        kg: arriving[id].kg,
+        position,
+        port: arriving[id].port,
+      }
     }
   }
 
@@ -169,7 +173,11 @@ fn any_container(edit rng: Rng) -> Container {
   stack = StackId { bay, row: u8(rng.below(row_count)), level: Level.all[rng.below(2)] }
   tier = Tier(1 + rng.below(1 + rng.below(max_tiers + 1)))
   position = Position { stack, span: Span.all[rng.below(3)], tier }
-  Container { kg: u32(1 + rng.below(if rng.below(20) == 0 { 99 } else { 25 })), position }
+  Container {
+    kg: u32(1 + rng.below(if rng.below(20) == 0 { 99 } else { 25 })),
+    position,
+    port: none,
+  }
 }
 
 // Tries a few times for a position that could take a container now.

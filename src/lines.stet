@@ -48,7 +48,7 @@ pub fn read_container(length: Str, weight: Str, place: Str) -> Container {
     fail Mistake { message: "{position} is a position for a {length_of(position)} container" }
   }
 
-  Container { kg, position }
+  Container { kg, position, port: none }
 }
 
 fn parse_weight(word: Str) -> Weight? { Weight.of(try word.parse_digits(10)) }

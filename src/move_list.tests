@@ -12,8 +12,11 @@ fn mistakes(text: Str) -> List<Text> {
 test "each kind of move is read" {
   moves = parse("# Singapore\nunload A\nload B long 9 02-01-H1  # urgent\n\nshift C 03-01-D2")
   expect moves.keys() == ["A", "B", "C"]
-  expect moves.values()
-    == [:unload, :load(Container { kg: 9, position: at("02-01-H1") }), :shift(at("03-01-D2"))]
+  expect moves.values() == [
+    :unload,
+    :load(Container { kg: 9, position: at("02-01-H1"), port: none }),
+    :shift(at("03-01-D2")),
+  ]
   expect parse("").is_empty()
 }
 

@@ -1,4 +1,4 @@
-// A stowage plan: a layout, and cargo that can really stand in it.
+// A stowage plan: a layout, cargo that can really stand in it, and the calls still to make.
 import ./layout { Layout }
 import ./position { Position, Span, Tier }
 
@@ -8,21 +8,31 @@ pub type ContainerId = Text
 
 pub type Weight = u32 where it >= 1  // in kilograms
 
-// A container is long if its position is.
-pub data Container { kg: Weight, position: Position }
+pub const port_code_size = 5
+
+pub type PortCode = Text
+  where it.size == port_code_size and it.bytes.all(byte => byte is 'A'..='Z' | '0'..='9')
+
+// The calls still to make, in order. A port may repeat.
+pub type Calls = List<PortCode> where it.size <= 255
+
+// A container is long if its position is. `port` is where it's to be discharged.
+pub data Container { kg: Weight, position: Position, port: PortCode? }
 pub type Cargo = Map<ContainerId, Container>
 
-pub type Plan { pub readonly layout: Layout, pub readonly cargo: Cargo }
+pub type Plan { pub readonly layout: Layout, pub readonly cargo: Cargo, pub readonly calls: Calls }
   claim not @layout.stacks.is_empty()  // Otherwise an empty file would pass for a ship.
   claim is_aboard(@layout, @cargo)
   claim shares_nothing(@cargo)
   claim is_supported(@cargo)
+  claim is_deliverable(@cargo, @calls)
 
 pub type Fault =
   | no_stacks
   | no_such_position(ContainerId, Position)
   | shared_position(ContainerId, Position, other: ContainerId)
   | unsupported(ContainerId, Position)
+  | no_call(ContainerId, PortCode)
 
 pub data Unsound { faults: List<Fault> }
 
@@ -64,21 +74,34 @@ spec fn is_beneath(cargo: Cargo, at: Position, span: Span) -> Bool {
   }
 }
 
+// Every container's port is still to come.
+pub spec fn is_deliverable(cargo: Cargo, calls: [PortCode]) -> Bool {
+  every _, container in cargo {
+    if container.port is some(port) { calls.has(port) }
+  }
+}
+
 // Fails with every fault that it finds, or with just `no_stacks` if there's no ship.
-pub fn Plan.new(take layout: Layout, take cargo: Cargo) -> Plan {
+pub fn Plan.new(take layout: Layout, take cargo: Cargo, take calls: Calls = []) -> Plan {
   claim succeeds
     == (not (old layout).stacks.is_empty()
       and is_aboard(old layout, old cargo)
       and shares_nothing(old cargo)
-      and is_supported(old cargo))
+      and is_supported(old cargo)
+      and is_deliverable(old cargo, old calls))
   claim if succeeds {
-    identical(result.layout, old layout) and identical(result.cargo, old cargo)
+    identical(result.layout, old layout)
+      and identical(result.cargo, old cargo)
+      and result.calls == old calls
   }
 
   if layout.stacks.is_empty() { fail Unsound { faults: [:no_stacks] } }
-  faults = position_faults(layout, cargo) + sharing_faults(cargo) + support_faults(cargo)
+  faults = position_faults(layout, cargo)
+    + sharing_faults(cargo)
+    + support_faults(cargo)
+    + port_faults(cargo, calls)
   if not faults.is_empty() { fail Unsound { faults } }
-  Plan { layout, cargo }
+  Plan { layout, cargo, calls }
 }
 
 fn position_faults(layout: Layout, cargo: Cargo) -> List<Fault> {
@@ -160,6 +183,17 @@ fn has_support(filled: Set<Position>, position: Position) -> Bool {
     and filled.has(Position { ..below, span: :aft })
 }
 
+fn port_faults(cargo: Cargo, calls: [PortCode]) -> List<Fault> {
+  claim result.is_empty() == is_deliverable(cargo, calls)
+
+  var faults = List<Fault>()
+  for id, container in cargo {
+    if container.port is some(port) and not calls.has(port) { faults.push(:no_call(id, port)) }
+  }
+
+  faults
+}
+
 // Finds containers by their positions.
 pub type Occupants { by_position: Map<Position, ContainerId> }
 
@@ -194,6 +228,7 @@ pub Fault is Shown {
 
         "{id} at {position} has no support: it needs {needed} right below it"
       }
+      :no_call(id, port) => "{id} is for {port}, which isn't among the calls still to make"
     }
   }
 }

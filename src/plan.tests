@@ -1,7 +1,7 @@
-import ./samples { at, cargo_of, ship }
+import ./samples { at, calls_of, cargo_of, ship }
 
-fn faults_of(list: Str) -> List<Fault> {
-  _ = Plan.new(ship(), cargo_of(list)) catch Unsound { faults } { return faults }
+fn faults_of(list: Str, calls: Str = "") -> List<Fault> {
+  _ = Plan.new(ship(), cargo_of(list), calls_of(calls)) catch Unsound { faults } { return faults }
   []
 }
 
@@ -41,4 +41,11 @@ test "every fault is listed" {
     :no_such_position("B", at("02-01-H5")),
     :unsupported("B", at("02-01-H5")),
   ]
+}
+
+test "each container's port has to be among the calls" {
+  list = "A 01-01-H1 for SGSIN, B 01-01-H2, C 03-01-H1 for MYPKG"
+  expect faults_of(list, "MYPKG LKCMB SGSIN MYPKG") == []
+  expect faults_of(list, "SGSIN LKCMB") == [:no_call("C", "MYPKG")]
+  expect faults_of(list) == [:no_call("A", "SGSIN"), :no_call("C", "MYPKG")]
 }

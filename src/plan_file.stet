@@ -3,11 +3,12 @@ import crc
 import cursor { Cursor }
 import ./layout { CoverId, CoverNumber, Layout, Stack }
 import ./outline { StackOutline }
-import ./plan { Cargo, Container, ContainerId, Plan, Weight }
+import ./plan { Calls, Cargo, Container, ContainerId, Plan, PortCode, Weight, port_code_size }
 import ./position { Bay, Level, Position, Span, StackId, Tier }
 
 const magic = "STOW"
-const version: u8 = 1
+const version_without_ports: u8 = 1
+const version_with_ports: u8 = 2
 const checksum_size = 4
 const no_cover: u8 = 0
 
@@ -28,18 +29,36 @@ pub type FileError =
 pub fn decode(file: [u8]) -> Plan {
   if not file.starts_with(magic) { fail FileError.not_a_plan }
   if file.size < magic.size + 1 + checksum_size { fail FileError.cut_short }
-  if file[magic.size] != version { fail FileError.unknown_version(file[magic.size]) }
+  version = file[magic.size]
+  has_ports = version == version_with_ports
+  if not has_ports and version != version_without_ports { fail FileError.unknown_version(version) }
   body = file[..file.size - checksum_size]
   if file.be32(body.size) != crc.crc32(0, body) { fail FileError.bad_checksum }
 
-  var input = cursor.new(body), layout = Layout.new(), cargo: Cargo = Map()
-  read_bays(edit input, edit layout, edit cargo) catch cursor.Error(_) { fail FileError.cut_short }
+  var input = cursor.new(body), layout = Layout.new(), cargo: Cargo = Map(), calls: Calls = []
+  {
+    _ = input.bytes(magic.size + 1)
+    if has_ports { calls = read_calls(edit input) }
+    read_bays(edit input, has_ports, edit layout, edit cargo)
+  } catch cursor.Error(_) {
+    fail FileError.cut_short
+  }
+
   if not input.is_at_end() { fail FileError.extra_bytes(input.position()) }
-  Plan.new(layout, cargo)
+  Plan.new(layout, cargo, calls)
 }
 
-fn read_bays(edit input: Cursor, edit layout: Layout, edit cargo: Cargo) {
-  _ = input.bytes(magic.size + 1)
+fn read_calls(edit input: Cursor) -> Calls {
+  count = input.u8()
+  if count == 0 { fail bad_field("count of calls", input, 1) }
+  List.filled_by(count, _ => read_port(edit input, port_code_size))
+}
+
+fn read_port(edit input: Cursor, size: Size) -> PortCode {
+  PortCode.of(input.bytes(size).utf8_lossy()) else fail bad_field("port", input, size)
+}
+
+fn read_bays(edit input: Cursor, has_ports: Bool, edit layout: Layout, edit cargo: Cargo) {
   var seen = Set<Bay>()
   for _ in 0..input.be16() {
     bay = Bay.of(input.be16()) else fail bad_field("bay number", input, 2)
@@ -52,7 +71,7 @@ fn read_bays(edit input: Cursor, edit layout: Layout, edit cargo: Cargo) {
 
     for _ in 0..input.be16() {
       stack = read_stack(edit input, bay, edit layout)
-      for _ in 0..input.be16() { read_container(edit input, stack, edit cargo) }
+      for _ in 0..input.be16() { read_container(edit input, has_ports, stack, edit cargo) }
     }
   }
 }
@@ -67,7 +86,7 @@ fn read_stack(edit input: Cursor, bay: Bay, edit layout: Layout) -> StackId {
   id
 }
 
-fn read_container(edit input: Cursor, stack: StackId, edit cargo: Cargo) {
+fn read_container(edit input: Cursor, has_ports: Bool, stack: StackId, edit cargo: Cargo) {
   span = spans.get(input.u8()) else fail bad_field("span", input, 1)
   tier = Tier.of(input.u8()) else fail bad_field("tier", input, 1)
   kg = Weight.of(input.be32()) else fail bad_field("weight", input, 4)
@@ -75,7 +94,9 @@ fn read_container(edit input: Cursor, stack: StackId, edit cargo: Cargo) {
   id = ContainerId.of(input.bytes(size).utf8_lossy())
     else fail bad_field("container id", input, size)
   if cargo.has(id) { fail FileError.repeated_container(id) }
-  cargo[id] = Container { kg, position: Position { stack, span, tier } }
+  port_size = if has_ports { input.u8() } else { 0 }
+  port: PortCode? = if port_size == 0 { none } else { read_port(edit input, port_size) }
+  cargo[id] = Container { kg, position: Position { stack, span, tier }, port }
 }
 
 // Blames the last `size` bytes that were read.
@@ -89,7 +110,7 @@ pub fn encode(plan: Plan) -> List<u8> {
 
   file = write_file(plan)
   read = decode(file) catch _ { panic("the encoded plan can't be read back") }
-  if read.cargo != plan.cargo or read.layout != plan.layout {
+  if read.cargo != plan.cargo or read.layout != plan.layout or read.calls != plan.calls {
     panic("the encoded plan reads back differently")
   }
 
@@ -100,7 +121,13 @@ pub fn encode(plan: Plan) -> List<u8> {
 fn write_file(plan: Plan) -> List<u8> {
   bays = outline.of(plan)
   var file = copy magic.bytes
-  file.push(version)
+  has_ports = not plan.calls.is_empty()
+  file.push(if has_ports { version_with_ports } else { version_without_ports })
+  if has_ports {
+    file.push(u8(plan.calls.size))
+    for port in plan.calls { file.extend(port) }
+  }
+
   file.put_be16(u16(bays.size))
   for bay in bays {
     file.put_be16(bay.bay)
@@ -111,14 +138,14 @@ fn write_file(plan: Plan) -> List<u8> {
     }
 
     file.put_be16(u16(bay.stacks.size))
-    for stack in bay.stacks { write_stack(edit file, stack) }
+    for stack in bay.stacks { write_stack(edit file, has_ports, stack) }
   }
 
   file.put_be32(crc.crc32(0, file))
   file
 }
 
-fn write_stack(edit file: List<u8>, outline: StackOutline) {
+fn write_stack(edit file: List<u8>, has_ports: Bool, outline: StackOutline) {
   file.push(outline.id.row)
   file.push(u8(levels.find(outline.id.level) else panic("every level has a code")))
   file.push(outline.stack.cover else no_cover)
@@ -131,6 +158,11 @@ fn write_stack(edit file: List<u8>, outline: StackOutline) {
     file.put_be32(container.kg)
     file.push(u8(id.size))
     file.extend(id)
+    if has_ports {
+      code: Str = container.port else ""
+      file.push(u8(code.size))
+      file.extend(code)
+    }
   }
 }
 
@@ -138,7 +170,8 @@ pub FileError is Shown {
   fn text(self) -> Text {
     match self {
       :not_a_plan => "this isn't a binary stowage plan"
-      :unknown_version(found) => "the file is of version {found}, and only {version} can be read"
+      :unknown_version(found) => "the file is of version {found}, and only"
+        + " {version_without_ports} and {version_with_ports} can be read"
       :bad_checksum => "the file is damaged or cut short: its checksum is wrong"
       :cut_short => "the file ends too soon"
       :extra_bytes(offset) => "byte {offset}: there's more after the last bay"

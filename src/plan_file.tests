@@ -1,6 +1,6 @@
 import codec
 import ./plan_text
-import ./samples { cargo_of, ship }
+import ./samples { calls_of, cargo_of, ship }
 
 // Written by hand from FORMAT.md, with a checksum from zlib.
 fn sample_file() -> List<u8> {
@@ -12,6 +12,19 @@ fn sample_file() -> List<u8> {
     "01 01 00000014 01 42",            // byte 35: B
     "02 02 0000001e 02 4c31",          // byte 43: L1
     "792acea2",                        // byte 52
+  ]
+  codec.from_hex(parts.join("").replace(" ", "")) else panic("not hex")
+}
+
+fn sample_with_ports() -> List<u8> {
+  parts = [
+    "53544f57 02",                          // byte 0
+    "03 534753494e 4d59504b47 534753494e",  // byte 5: SGSIN, MYPKG and SGSIN
+    "0001 0006 00",                         // byte 21: bay 06, with no covers
+    "0001 03 01 00 04 00000064 0002",       // byte 26: stack 06-03-D, with two containers
+    "00 01 0000000a 01 41 05 4d59504b47",   // byte 38: A, for MYPKG
+    "01 01 00000014 01 42 00",              // byte 52: B, with no port
+    "f83e0ed3",                             // byte 61
   ]
   codec.from_hex(parts.join("").replace(" ", "")) else panic("not hex")
 }
@@ -41,6 +54,13 @@ test "the file is as FORMAT.md says" {
   expect read.layout.cover_limits == Map.of_pairs([(CoverId { bay: 6, number: 2 }, u32(150))])
   expect read.layout.stacks.values() == [Stack { tiers: 4, max_kg: 100, cover: 2 }]
   expect encode(read) == sample_file()
+}
+
+test "a file with ports is as FORMAT.md says" {
+  read = decode(sample_with_ports())
+  expect read.calls == calls_of("SGSIN MYPKG SGSIN")
+  expect read.cargo == cargo_of("A 05-03-D1 10 for MYPKG, B 07-03-D1 20")
+  expect encode(read) == sample_with_ports()
 }
 
 test "a plan reads back the same, and its bytes don't depend on the cargo's order" {
@@ -75,10 +95,11 @@ test "bays, covers, stacks and containers are written in order, however they wer
 }
 
 test "a changed bit or a missing end is always noticed" {
-  for offset in 0..sample_file().size {
-    expect refusal(sample_file()[..offset]) != "accepted"
+  sample = each(sample_file(), sample_with_ports())
+  for offset in 0..sample.size {
+    expect refusal(sample[..offset]) != "accepted"
     for bit in 0..8 {
-      var file = sample_file()
+      var file = copy sample
       file[offset] ^= u8(1 << bit)
       expect refusal(file) != "accepted"
     }
@@ -87,7 +108,7 @@ test "a changed bit or a missing end is always noticed" {
 
 table Damage | offset: Int | byte: u8 | message: Str {
   magic      | 0           | 'X'      | "this isn't a binary stowage plan"
-  version    | 4           | 2        | "the file is of version 2, and only 1 can be read"
+  version    | 4           | 3        | "the file is of version 3, and only 1 and 2 can be read"
   more_bays  | 6           | 2        | "the file ends too soon"
   bay        | 8           | 4        | "byte 7: this isn't a valid bay number"
   cover      | 10          | 0        | "byte 10: this isn't a valid cover number"
@@ -111,6 +132,22 @@ test "a wrong file with a right checksum is refused" {
   expect refusal(sealed(body)) == damage.message
 }
 
+table PortDamage | offset: Int | byte: u8 | message: Str {
+  no_calls       | 5           | 0        | "byte 5: this isn't a valid count of calls"
+  call           | 12          | 'y'      | "byte 11: this isn't a valid port"
+  size           | 46          | 4        | "byte 47: this isn't a valid port"
+  port           | 47          | 0xff     | "byte 47: this isn't a valid port"
+  not_called     | 51          | '2'      | "A is for MYPK2, which isn't among the calls still to make"
+  missing        | 60          | 5        | "the file ends too soon"
+}
+
+test "a wrong call or port with a right checksum is refused" {
+  damage = each(PortDamage.all)
+  var body = copy sample_with_ports()[..61]
+  body[damage.offset] = damage.byte
+  expect refusal(sealed(body)) == damage.message
+}
+
 test "a file with no stacks is refused" {
   expect refusal(sealed(concat(["STOW", [u8(1), 0, 0]]))) == "the ship has no stacks"
 }
@@ -123,7 +160,7 @@ test "a bay is listed once" {
 }
 
 test "whatever is accepted can be written again" (changes: List<(u8, u8)>) {
-  var body = sample_body()
+  var body = each(sample_body(), copy sample_with_ports()[..61])
   for (offset, byte) in changes { body[offset % body.size] = byte }
   read = decode(sealed(body)) catch _ { return }
   expect decode(encode(read)).cargo == read.cargo

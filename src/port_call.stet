@@ -97,6 +97,13 @@ pub fn apply(arrival: Plan, moves: Moves) -> PortCall {
     }
   }
 
+  // Whatever happens to a container that stays aboard, it's still for the same port.
+  claim if succeeds {
+    every id, now in result.departure.cargo {
+      if arrival.cargo.get(id) is some(was) { now.port == was.port }
+    }
+  }
+
   // What's lifted is exactly what's shifted, and what stays aboard but is in the way.
   claim if succeeds {
     every id: ContainerId {
@@ -167,7 +174,7 @@ pub fn apply(arrival: Plan, moves: Moves) -> PortCall {
   goals = goals_of(arrival.cargo, moves)
   lifted = lifted_by(moves, access.obstacles(arrival, goals))
   cargo = settle.settle(moved(arrival.cargo, moves), unnamed(lifted, moves))
-  departure = Plan.new(arrival.layout, cargo)
+  departure = Plan.new(arrival.layout, cargo, arrival.calls)
   overloads = weight.overloads(departure)
   if not overloads.is_empty() { fail Overweight { overloads } }
 
@@ -186,6 +193,7 @@ spec fn is_done(move: Move, before: Container?, after: Container?) -> Bool {
     :shift(position) => before is some(was)
       and after is some(now)
       and now.kg == was.kg
+      and now.port == was.port
       and now.position == position
       and (position.span == :both) == (was.position.span == :both)
   }

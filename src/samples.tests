@@ -1,6 +1,6 @@
 // A small ship, for the tests of several modules.
 import ./layout { CoverId, CoverNumber, Layout, Stack }
-import ./plan { Cargo, Container, ContainerId, Weight }
+import ./plan { Calls, Cargo, Container, ContainerId, PortCode, Weight }
 import ./port_call { Moves }
 import ./position { Position, StackId, parse_position }
 
@@ -24,15 +24,20 @@ pub fn ship() -> Layout {
 
 pub fn at(name: Str) -> Position { parse_position(name) else panic("not a position") }
 
-// Reads a list such as "A 01-01-H1, B 01-01-H2 30". A container weighs 1 kg unless it says.
+// Reads a list such as "SGSIN MYPKG".
+pub fn calls_of(list: Str) -> Calls { Calls(list.words().map(word => PortCode(word))) }
+
+// Reads a list such as "A 01-01-H1 for SGSIN, B 01-01-H2 30". A container weighs 1 kg unless it
+// says.
 pub fn cargo_of(list: Str) -> Cargo {
   var cargo: Cargo = Map()
   for item in list.split(',') {
-    words = item.words().list()
+    (start, port) = item.cut_text(" for ")
+    words = start.words().list()
     if words.is_empty() { continue }
     id = ContainerId.of(words[0]) else panic("not an id")
     kg = Weight.of((words.get(2) else "1").to_int() else 0) else panic("not a weight")
-    cargo[id] = Container { kg, position: at(words[1]) }
+    cargo[id] = Container { kg, position: at(words[1]), port: port.map(code => PortCode(code)) }
   }
 
   cargo

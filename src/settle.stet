@@ -29,6 +29,7 @@ pub fn settle(cargo: Cargo, loose: Set<ContainerId>) -> Cargo {
 // It's the same container in the same stack and span, and no higher than it was.
 pub spec fn is_lowered(was: Container, now: Container) -> Bool {
   now.kg == was.kg
+    and now.port == was.port
     and now.position.stack == was.position.stack
     and now.position.span == was.position.span
     and now.position.tier <= was.position.tier
