@@ -1,6 +1,7 @@
-// What the two text formats share: lines of words, # comments, and the words for a container.
+// What the two text formats share: lines of words, # comments, and the words for a container
+// and for the calls.
 import unicode
-import ./plan { Container, ContainerId, Weight }
+import ./plan { Calls, Container, ContainerId, PortCode, Weight }
 import ./position { Position, parse_position }
 
 // What's wrong with a line.
@@ -39,8 +40,22 @@ pub fn read_position(word: Str) -> Position {
   parse_position(word) else fail expected("a position such as 05-03-H1 or 06-03-D2", word)
 }
 
+fn read_port(word: Str) -> PortCode {
+  PortCode.of(word) else fail expected("a port of five capital letters or digits", word)
+}
+
+// Reads the words that follow `ports`. `earlier` is what an earlier line of the file gave.
+pub fn read_calls(codes: [Str], earlier: Calls?) -> Calls {
+  if earlier is not none { fail Mistake { message: "there's already a `ports` line" } }
+  if Calls.of(codes.map(code => read_port(code))) is some(calls) and not calls.is_empty() {
+    return calls
+  }
+
+  fail Mistake { message: "expected 1 to 255 ports, but found {codes.size}" }
+}
+
 // The position implies the length, but it's asked for too, since that catches a mistyped bay.
-pub fn read_container(length: Str, weight: Str, place: Str) -> Container {
+pub fn read_container(length: Str, weight: Str, place: Str, port: Str? = none) -> Container {
   if length is not ("short" | "long") { fail expected("short or long", length) }
   kg = parse_weight(weight) else fail expected("a weight from 1 to 4294967295 kg", weight)
   position = read_position(place)
@@ -48,7 +63,7 @@ pub fn read_container(length: Str, weight: Str, place: Str) -> Container {
     fail Mistake { message: "{position} is a position for a {length_of(position)} container" }
   }
 
-  Container { kg, position, port: none }
+  Container { kg, position, port: port.map(word => read_port(word)) }
 }
 
 fn parse_weight(word: Str) -> Weight? { Weight.of(try word.parse_digits(10)) }

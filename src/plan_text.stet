@@ -2,25 +2,26 @@
 import ./layout { CoverId, CoverNumber, Layout, Stack }
 import ./lines { Mistake, expected, length_of }
 import ./outline
-import ./plan { Cargo, Plan }
+import ./plan { Calls, Cargo, Plan }
 import ./position { Bay, Tier, parse_stack }
 
-const line_forms = "expected `cover NAME max KG`, `stack NAME tiers N max KG [cover N]`"
-  + " or `container ID LENGTH KG POSITION`"
+const line_forms = "expected `ports PORT...`, `cover NAME max KG`,"
+  + " `stack NAME tiers N max KG [cover N]` or `container ID LENGTH KG POSITION [for PORT]`"
 
 pub fn parse(file: [u8]) -> Plan {
-  var layout = Layout.new(), cargo: Cargo = Map()
+  var layout = Layout.new(), cargo: Cargo = Map(), calls: Calls? = none
   lines.each_line(file, words => {
-    read_line(words, edit layout, edit cargo) catch layout.LayoutError(error) {
+    read_line(words, edit layout, edit cargo, edit calls) catch layout.LayoutError(error) {
       fail Mistake { message: "{error}" }
     }
   })
 
-  Plan.new(layout, cargo)
+  Plan.new(layout, cargo, calls else [])
 }
 
-fn read_line(words: [Str], edit layout: Layout, edit cargo: Cargo) {
+fn read_line(words: [Str], edit layout: Layout, edit cargo: Cargo, edit calls: Calls?) {
   match words {
+    ["ports", ..] => calls = lines.read_calls(words[1..], calls)
     ["cover", name, "max", limit] => {
       id = parse_cover(name) else fail expected("a cover such as 06-C1", name)
       layout.add_cover(id, read_limit(limit))
@@ -31,10 +32,11 @@ fn read_line(words: [Str], edit layout: Layout, edit cargo: Cargo) {
       cover = parse_cover_number(number) else fail expected("a cover from 1 to 255", number)
       add_stack(edit layout, name, tiers, limit, cover)
     }
-    ["container", name, length, weight, place] => {
+    ["container", name, length, weight, place]
+        | ["container", name, length, weight, place, "for", _] => {
       id = lines.read_id(name)
       if cargo.has(id) { fail Mistake { message: "container {id} is listed twice" } }
-      cargo[id] = lines.read_container(length, weight, place)
+      cargo[id] = lines.read_container(length, weight, place, words.get(6))
     }
     else => fail Mistake { message: line_forms }
   }
@@ -62,6 +64,7 @@ fn parse_cover(name: Str) -> CoverId? {
 // `parse` reads what this writes.
 pub fn format(plan: Plan) -> Text {
   var text = ""
+  if not plan.calls.is_empty() { text.add("ports {plan.calls.join(" ")}\n") }
   for bay in outline.of(plan) {
     if not text.is_empty() { text.add("\n") }
     for (id, max_kg) in bay.covers { text.add("cover {id} max {max_kg}\n") }
@@ -71,7 +74,9 @@ pub fn format(plan: Plan) -> Text {
       text.add("\n")
       for (id, container) in each.containers {
         position = container.position
-        text.add("  container {id} {length_of(position)} {container.kg} {position}\n")
+        text.add("  container {id} {length_of(position)} {container.kg} {position}")
+        if container.port is some(port) { text.add(" for {port}") }
+        text.add("\n")
       }
     }
   }

@@ -1,4 +1,4 @@
-import ./samples { cargo_of }
+import ./samples { calls_of, cargo_of }
 
 const sample = """
   cover 02-C1 max 150
@@ -23,6 +23,39 @@ test "a plan is written as it was read" {
   read = parse(sample)
   expect read.cargo == cargo_of("A 01-01-H1 10, B 03-01-H1 20, MSKU1234565 02-01-H2 30")
   expect format(read) == sample
+}
+
+test "the calls are written first wherever they were read, and each container with its port" {
+  with_port = sample.replace("03-01-H1", "03-01-H1 for MYPK9")
+  read = parse("{with_port}ports SGSIN MYPK9 SGSIN")
+  expect read.calls == calls_of("SGSIN MYPK9 SGSIN")
+  expect read.cargo["B"].port == "MYPK9" and read.cargo["A"].port is none
+  expect format(read) == "ports SGSIN MYPK9 SGSIN\n\n{with_port}"
+}
+
+test "a plan has one line of 1 to 255 calls at most" {
+  expect parse("{sample}ports{" SGSIN".repeat(255)}").calls.size == 255
+  count = each(0, 256)
+  expect mistakes("{sample}ports{" SGSIN".repeat(count)}")
+    == ["8: expected 1 to 255 ports, but found {count}"]
+  expect mistakes("ports SGSIN\nports SGSIN") == ["2: there's already a `ports` line"]
+}
+
+test "a port is five capital letters or digits" {
+  code = each("SGSI", "SGSINN", "sgsin", "SG-IN", "SGSÉ", "none")
+  expect mistakes(each("ports MYPKG {code}", "container C long 1 02-01-H3 for {code}"))
+    == ["1: expected a port of five capital letters or digits, but found \"{code}\""]
+}
+
+test "only `for` and one port can follow a container's position" {
+  ending = each("for", "SGSIN", "to SGSIN", "for SGSIN MYPKG")
+  expect mistakes("container C long 1 02-01-H3 {ending}") == ["1: {line_forms}"]
+}
+
+test "a plan is refused if a container's port isn't among its calls" {
+  expect parse(
+    "{each("", "ports MYPKG")}\n{sample}container C long 1 02-01-H3 for SGSIN"
+  ) fails plan.Unsound { faults: [:no_call("C", "SGSIN")] }
 }
 
 test "comments, tabs, CR LF and a byte-order mark are ignored" {
