@@ -7,7 +7,7 @@ import ./model_ship { ModelShip, any_ship, bays, max_tiers, row_count }
 import ./plan { Cargo, Container, ContainerId, Plan, Unsound }
 import ./plan_file
 import ./plan_text
-import ./port_call { BadMoves, LiftReason, Moves, Overweight }
+import ./port_call { BadMoves, LiftReason, MoveList, Moves, Overweight }
 import ./position { Level, Position, Span, StackId, Tier }
 import ./report
 
@@ -155,7 +155,7 @@ fn by_crane(call: Call) -> Outcome {
 
 fn by_program(call: Call) -> Outcome {
   arrival = call.arrival()
-  done = port_call.apply(arrival, call.moves) catch e {
+  done = port_call.apply(arrival, MoveList { moves: call.moves }) catch e {
     return match e {
       BadMoves(_) => panic("each generated move matches the cargo")
       Unsound(_) => :unsound
@@ -317,7 +317,7 @@ test "the printed lists say what the crane did, word for word" {
     call = any_call(seed)
     :worked(worked) = by_crane(call) else continue
     arrival = call.arrival()
-    printed = report.format(arrival, port_call.apply(arrival, call.moves))
+    printed = report.format(arrival, port_call.apply(arrival, MoveList { moves: call.moves }))
     expect printed.lines().map(line => line.words().list().join(" ")) == worked.lines(call.arriving)
   }
 }
@@ -326,7 +326,10 @@ test "each departure reads back the same, from its file and from its text" {
   set_time_limit(120s)
   for seed in 0..call_count {
     call = any_call(seed)
-    departure = (port_call.apply(call.arrival(), call.moves) catch _ { continue }).departure
+    departure = (port_call.apply(call.arrival(), MoveList { moves: call.moves }) catch _ {
+      continue
+    }).departure
+
     expect plan_file.decode(plan_file.encode(departure)) == departure
     expect plan_text.parse(plan_text.format(departure)) == departure
   }

@@ -8,7 +8,7 @@ import ./move_list
 import ./plan { Plan, Unsound }
 import ./plan_file { FileError }
 import ./plan_text
-import ./port_call { BadMoves, Moves, Overweight, PortCall }
+import ./port_call { BadMoves, MoveList, Overweight, PortCall }
 import ./report
 import ./weight
 
@@ -112,7 +112,7 @@ fn apply(arrival_path: Path, moves_path: Path, out: Path?) {
   }
 }
 
-fn make_moves(arrival: Plan, moves: Moves, moves_path: Path) -> PortCall {
+fn make_moves(arrival: Plan, moves: MoveList, moves_path: Path) -> PortCall {
   port_call.apply(arrival, moves) catch e {
     fail match e {
       BadMoves(bad) => refusal(moves_path, bad.errors)
@@ -160,7 +160,7 @@ fn read_plan(path: Path) -> Plan {
   }
 }
 
-fn read_moves(path: Path) -> Moves {
+fn read_moves(path: Path) -> MoveList {
   file = read_file(path)
   move_list.parse(file) catch bad { fail bad_lines(path, bad) }
 }

@@ -1,25 +1,33 @@
 // Reads a port's list of moves.
 import ./lines { Mistake }
-import ./port_call { Move, Moves }
+import ./port_call { Move, MoveList }
 
-const line_forms = "expected `unload ID`, `load ID LENGTH KG POSITION` or `shift ID POSITION`"
+const line_forms = "expected `unload ID`, `load ID LENGTH KG POSITION [for PORT]`,"
+  + " `shift ID POSITION` or `ports PORT...`"
 
-pub fn parse(file: [u8]) -> Moves {
-  var moves: Moves = Map()
+pub fn parse(file: [u8]) -> MoveList {
+  var listed = MoveList { moves: Map() }
   lines.each_line(file, words => {
+    if words is ["ports", ..] {
+      listed.calls = lines.read_calls(words[1..], listed.calls)
+      return
+    }
+
     move = read_move(words)
     id = lines.read_id(words[1])
-    if moves.has(id) { fail Mistake { message: "{id} already has a move" } }
-    moves[id] = move
+    if listed.moves.has(id) { fail Mistake { message: "{id} already has a move" } }
+    listed.moves[id] = move
   })
 
-  moves
+  listed
 }
 
 fn read_move(words: [Str]) -> Move {
   match words {
     ["unload", _] => :unload
     ["load", _, length, weight, place] => :load(lines.read_container(length, weight, place))
+    ["load", _, length, weight, place, "for", port] =>
+      :load(lines.read_container(length, weight, place, port))
     ["shift", _, place] => :shift(lines.read_position(place))
     else => fail Mistake { message: line_forms }
   }

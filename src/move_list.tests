@@ -1,5 +1,5 @@
 import ./plan { Container }
-import ./samples { at }
+import ./samples { at, calls_of, cargo_of }
 
 fn mistakes(text: Str) -> List<Text> {
   _ = parse(text) catch bad {
@@ -10,14 +10,26 @@ fn mistakes(text: Str) -> List<Text> {
 }
 
 test "each kind of move is read" {
-  moves = parse("# Singapore\nunload A\nload B long 9 02-01-H1  # urgent\n\nshift C 03-01-D2")
+  moves = parse("# Singapore\nunload A\nload B long 9 02-01-H1  # urgent\n\nshift C 03-01-D2").moves
   expect moves.keys() == ["A", "B", "C"]
   expect moves.values() == [
     :unload,
     :load(Container { kg: 9, position: at("02-01-H1"), port: none }),
     :shift(at("03-01-D2")),
   ]
-  expect parse("").is_empty()
+  expect parse("") == MoveList { moves: Map() }
+}
+
+test "a load may have a port, and the list may have one line of calls" {
+  listed = parse("load B long 9 02-01-H1 for MYPKG\nports MYPKG SGSIN")
+  expect listed.moves.values() == [:load(cargo_of("B 02-01-H1 9 for MYPKG")["B"])]
+  expect listed.calls == calls_of("MYPKG SGSIN")
+  expect mistakes("ports MYPKG\nports MYPKG") == ["2: there's already a `ports` line"]
+  expect mistakes("ports") == ["1: expected 1 to 255 ports, but found 0"]
+}
+
+test "no other move can give a container a port" {
+  expect mistakes("{each("unload A", "shift A 02-01-H1")} for MYPKG") == ["1: {line_forms}"]
 }
 
 test "a container has one move at most" {

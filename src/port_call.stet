@@ -2,7 +2,7 @@
 // order of the moves doesn't matter.
 import ./access { Obstacle, blocks, is_on_cover_over, is_over, rests_on }
 import ./layout { CoverId }
-import ./plan { Cargo, Container, ContainerId, Plan }
+import ./plan { Calls, Cargo, Container, ContainerId, Plan }
 import ./position { Position }
 import ./settle { is_lowered }
 import ./weight { Overload }
@@ -10,6 +10,9 @@ import ./weight { Overload }
 // A shift takes a container off and puts it back where the planner says.
 pub type Move = unload | load(Container) | shift(Position)
 pub type Moves = Map<ContainerId, Move>
+
+// What the planner asks for. `calls` are the departure's, if the planner gives them.
+pub data MoveList { moves: Moves, calls: Calls? = none }
 
 pub type LiftReason = shifted | blocking(Obstacle)
 
@@ -72,7 +75,9 @@ spec fn PortCall.is_open(self, at: Position) -> Bool {
   }
 }
 
-pub fn apply(arrival: Plan, moves: Moves) -> PortCall {
+pub fn apply(arrival: Plan, listed: MoveList) -> PortCall {
+  spec moves = listed.moves
+
   // Every arriving container departs or is unloaded, and never both. It's unloaded only if asked.
   claim if succeeds {
     every id, _ in arrival.cargo { result.departure.cargo.has(id) != result.unloaded.has(id) }
@@ -165,22 +170,24 @@ pub fn apply(arrival: Plan, moves: Moves) -> PortCall {
     }
   }
 
+  claim if succeeds { result.departure.calls == (listed.calls else arrival.calls) }
   claim if succeeds { identical(result.departure.layout, arrival.layout) }
   claim if succeeds { weight.is_within_limits(result.departure) }
 
-  errors = move_errors(arrival.cargo, moves)
+  work = listed.moves
+  errors = move_errors(arrival.cargo, work)
   if not errors.is_empty() { fail BadMoves { errors } }
 
-  goals = goals_of(arrival.cargo, moves)
-  lifted = lifted_by(moves, access.obstacles(arrival, goals))
-  cargo = settle.settle(moved(arrival.cargo, moves), unnamed(lifted, moves))
-  departure = Plan.new(arrival.layout, cargo, arrival.calls)
+  goals = goals_of(arrival.cargo, work)
+  lifted = lifted_by(work, access.obstacles(arrival, goals))
+  cargo = settle.settle(moved(arrival.cargo, work), unnamed(lifted, work))
+  departure = Plan.new(arrival.layout, cargo, listed.calls else arrival.calls)
   overloads = weight.overloads(departure)
   if not overloads.is_empty() { fail Overweight { overloads } }
 
   PortCall {
     departure,
-    unloaded: unloaded_by(moves, arrival.cargo),
+    unloaded: unloaded_by(work, arrival.cargo),
     lifted,
     opened: access.covers_to_open(arrival.layout, goals),
   }

@@ -1,5 +1,5 @@
 import ./plan { Unsound }
-import ./samples { at, cargo_of, moves_of, ship }
+import ./samples { at, calls_of, cargo_of, moves_of, ship }
 
 fn call(arriving: Str, unload: Str = "", load: Str = "", shift: Str = "") -> PortCall {
   apply(Plan.new(ship(), cargo_of(arriving)), moves_of(unload, load, shift))
@@ -75,4 +75,32 @@ test "an overweight ship can arrive, but not depart" {
   expect call(heavy) fails Overweight { .. }
   expect call(heavy, unload: "A").departure.cargo == cargo_of("B 02-01-H1 60")
   expect call("A 02-01-D1 100", load: "N 02-02-D1 51") fails Overweight { .. }
+}
+
+fn on_voyage(calls: Str, arriving: Str, listed: MoveList) -> PortCall {
+  apply(Plan.new(ship(), cargo_of(arriving), calls_of(calls)), listed)
+}
+
+const for_two_ports = "A 01-01-H1 for SGSIN, B 01-01-H2 for MYPKG, C 01-01-D1 for MYPKG, D 03-01-D1"
+
+test "a lift or a shift keeps a container's port, and the calls stay" {
+  done = on_voyage("SGSIN MYPKG", for_two_ports, moves_of(shift: "A 05-04-D1"))
+  expect done.departure.calls == calls_of("SGSIN MYPKG")
+  expect done.departure.cargo
+    == cargo_of("A 05-04-D1 for SGSIN, B 01-01-H1 for MYPKG, C 01-01-D1 for MYPKG, D 03-01-D1")
+}
+
+test "the moves can give the departure's calls, even to a plan that had none" {
+  listed = moves_of(load: "N 02-04-D1 for LKCMB", ports: "LKCMB MYPKG")
+  expect on_voyage(each("", "SGSIN"), "", listed).departure.calls == calls_of("LKCMB MYPKG")
+}
+
+test "each departing container whose port isn't among the departure's calls is refused" {
+  listed = moves_of(unload: "B", load: "N 02-04-D1 for NLRTM", ports: "SGSIN")
+  _ = on_voyage("SGSIN MYPKG NLRTM", for_two_ports, listed) catch Unsound { faults } {
+    expect faults == [:no_call("C", "MYPKG"), :no_call("N", "NLRTM")]
+    return
+  }
+
+  panic("the moves were accepted")
 }

@@ -8,14 +8,14 @@ import ./work_lists
 pub fn format(arrival: Plan, call: PortCall) -> Text {
   departing = call.departure.cargo
   lists = work_lists.of(arrival, call)
-  unloaded = lists.unloaded.map(id => row(id, arrival.cargo[id], "from"))
+  unloaded = lists.unloaded.map(id => row_with_port(id, arrival.cargo[id], "from"))
   lifted = lists.lifted.map(id => {
     row(id, arrival.cargo[id], "from")
       + ["back to {departing[id].position}", explain(call.lifted[id])]
   })
 
   opened: List<List<Text>> = lists.opened.map(cover => ["{cover}"])
-  loaded = lists.loaded.map(id => row(id, departing[id], "to"))
+  loaded = lists.loaded.map(id => row_with_port(id, departing[id], "to"))
 
   section("Unloaded", unloaded)
     + section("Lifted off temporarily", lifted)
@@ -27,6 +27,12 @@ pub fn format(arrival: Plan, call: PortCall) -> Text {
 fn row(id: ContainerId, container: Container, direction: Str) -> List<Text> {
   position = container.position
   [id, length_of(position), "{container.kg} kg", "{direction} {position}"]
+}
+
+fn row_with_port(id: ContainerId, container: Container, direction: Str) -> List<Text> {
+  var cells = row(id, container, direction)
+  if container.port is some(port) { cells.push("for {port}") }
+  cells
 }
 
 fn explain(reason: LiftReason) -> Text {

@@ -1,7 +1,13 @@
-import ./samples { cargo_of, moves_of, ship }
+import ./samples { calls_of, cargo_of, moves_of, ship }
 
-fn lists(arriving: Str, unload: Str = "", load: Str = "", shift: Str = "") -> Text {
-  arrival = Plan.new(ship(), cargo_of(arriving))
+fn lists(
+  arriving: Str,
+  unload: Str = "",
+  load: Str = "",
+  shift: Str = "",
+  calls: Str = "",
+) -> Text {
+  arrival = Plan.new(ship(), cargo_of(arriving), calls_of(calls))
   format(arrival, port_call.apply(arrival, moves_of(unload, load, shift)))
 }
 
@@ -71,6 +77,24 @@ test "what's lifted is listed by where it arrived, with where it goes back and w
       06-C2
     Loaded: 0
     Aboard: 6 on arrival, 5 on departure
+
+    """
+}
+
+test "a port is the last column of what's unloaded or loaded, and of nothing else" {
+  arriving = "A 02-04-D1 for SGSIN, B 02-04-D2 for SGSIN, C 06-04-D1"
+  load = "M 02-01-D1, N 06-01-D1 10 for SGSIN"
+  expect lists(arriving, unload: "A C", load: load, calls: "SGSIN") == """
+    Unloaded: 2
+      A  long  1 kg  from 02-04-D1  for SGSIN
+      C  long  1 kg  from 06-04-D1
+    Lifted off temporarily: 1
+      B  long  1 kg  from 02-04-D2  back to 02-04-D1  in the way in its stack
+    Covers opened: 0
+    Loaded: 2
+      M  long   1 kg  to 02-01-D1
+      N  long  10 kg  to 06-01-D1  for SGSIN
+    Aboard: 3 on arrival, 3 on departure
 
     """
 }

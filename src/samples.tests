@@ -1,7 +1,7 @@
 // A small ship, for the tests of several modules.
 import ./layout { CoverId, CoverNumber, Layout, Stack }
 import ./plan { Calls, Cargo, Container, ContainerId, PortCode, Weight }
-import ./port_call { Moves }
+import ./port_call { MoveList, Moves }
 import ./position { Position, StackId, parse_position }
 
 // Bays 02 and 06 are alike. Rows 1 and 2 share cover 1, row 3 has cover 2, and row 4 has no hold.
@@ -43,11 +43,11 @@ pub fn cargo_of(list: Str) -> Cargo {
   cargo
 }
 
-// `unload` is a list of ids, such as "A B". The others are lists for `cargo_of`.
-pub fn moves_of(unload: Str = "", load: Str = "", shift: Str = "") -> Moves {
+// `unload` is a list of ids, such as "A B". `load` and `shift` are lists for `cargo_of`.
+pub fn moves_of(unload: Str = "", load: Str = "", shift: Str = "", ports: Str? = none) -> MoveList {
   var moves: Moves = Map()
   for id in unload.words() { moves[ContainerId.of(id) else panic("not an id")] = :unload }
   for id, container in cargo_of(load) { moves[id] = :load(container) }
   for id, container in cargo_of(shift) { moves[id] = :shift(container.position) }
-  moves
+  MoveList { moves, calls: ports.map(list => calls_of(list)) }
 }
