@@ -7,7 +7,7 @@ import ./model_ship { ModelShip, any_ship, bays, max_tiers, row_count }
 import ./plan { Cargo, Container, ContainerId, Plan, Unsound }
 import ./plan_file
 import ./plan_text
-import ./port_call { BadMoves, LiftReason, MoveList, Moves, Overweight }
+import ./port_call { BadMoves, LiftReason, MoveList, Moves, Overweight, WrongPort }
 import ./position { Level, Position, Span, StackId, Tier }
 import ./report
 
@@ -157,6 +157,7 @@ fn by_program(call: Call) -> Outcome {
   arrival = call.arrival()
   done = port_call.apply(arrival, MoveList { moves: call.moves }) catch e {
     return match e {
+      WrongPort(_) => panic("no port is named")
       BadMoves(_) => panic("each generated move matches the cargo")
       Unsound(_) => :unsound
       Overweight(_) => :overweight

@@ -8,7 +8,7 @@ import ./move_list
 import ./plan { Plan, Unsound }
 import ./plan_file { FileError }
 import ./plan_text
-import ./port_call { BadMoves, MoveList, Overweight, PortCall }
+import ./port_call { BadMoves, MoveList, Overweight, PortCall, WrongPort }
 import ./report
 import ./weight
 
@@ -19,6 +19,7 @@ type Command =
   | pack(text: cli.File, Pack)  // make a binary plan from such text
 
 data Apply {
+  port: Text?,     // make the plan's first call, which is at PORT, and unload all that's for it
   out: cli.File?,  // where to write the departure plan. Without it, the moves are only checked
 }
 
@@ -27,7 +28,7 @@ data Pack {
 }
 
 Command is cli.Cli
-Apply is cli.Cli { out as "-o --out FILE" }
+Apply is cli.Cli { port as "--port PORT", out as "-o --out FILE" }
 Pack is cli.Cli { out as "-o --out FILE" }
 
 table Outcome | exit_code: u8 {
@@ -53,13 +54,14 @@ fn main() -> u8 {
 
 fn run(command: Command) {
   match command {
-    :apply(arrival, moves, options) => apply(arrival.path(), moves.path(), options.out?.path())
+    :apply(arrival, moves, options) =>
+      apply(arrival.path(), moves.path(), options.port, options.out?.path())
     :show(file) => show(file.path())
     :pack(text, options) => pack(text.path(), options.out.path())
   }
 }
 
-fn apply(arrival_path: Path, moves_path: Path, out: Path?) {
+fn apply(arrival_path: Path, moves_path: Path, port: Text?, out: Path?) {
   // Nothing is saved but the departure of a port call that was accepted.
   claim before save(plan, _) {
     last port_call.apply returned call and identical(plan, call.departure)
@@ -74,9 +76,10 @@ fn apply(arrival_path: Path, moves_path: Path, out: Path?) {
       and io.is_same_file(moves_path, path) returned false
   }
 
-  // The port call is that of the plan and the moves that were read.
-  claim before port_call.apply(plan, moves) {
-    (last read_plan(arrival_path) returned read and identical(plan, read))
+  // The port call is that of the plan and the moves that were read, at the port that was named.
+  claim before port_call.apply(plan, moves, at) {
+    at == port
+      and (last read_plan(arrival_path) returned read and identical(plan, read))
       and (last read_moves(moves_path) returned listed and identical(moves, listed))
   }
 
@@ -102,7 +105,7 @@ fn apply(arrival_path: Path, moves_path: Path, out: Path?) {
   refuse_printing_into(moves_path)
 
   arrival = read_plan(arrival_path)
-  call = make_moves(arrival, read_moves(moves_path), moves_path)
+  call = make_moves(arrival, read_moves(moves_path), port, arrival_path, moves_path)
 
   // The plan is saved first, so that nobody works from the lists of a plan that wasn't.
   if out is some(path) { save(call.departure, path) }
@@ -112,9 +115,16 @@ fn apply(arrival_path: Path, moves_path: Path, out: Path?) {
   }
 }
 
-fn make_moves(arrival: Plan, moves: MoveList, moves_path: Path) -> PortCall {
-  port_call.apply(arrival, moves) catch e {
+fn make_moves(
+  arrival: Plan,
+  moves: MoveList,
+  port: Text?,
+  arrival_path: Path,
+  moves_path: Path,
+) -> PortCall {
+  port_call.apply(arrival, moves, port) catch e {
     fail match e {
+      WrongPort(wrong) => refusal(arrival_path, [wrong])
       BadMoves(bad) => refusal(moves_path, bad.errors)
       Unsound(unsound) => refusal(moves_path, unsound.faults.map(fault => "on departure, {fault}"))
       Overweight(heavy) => refusal(moves_path, heavy.overloads.map(each => "on departure, {each}"))

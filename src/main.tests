@@ -234,3 +234,28 @@ test "whatever fails, an earlier plan is kept whole or replaced whole" with scen
     check_all_or_nothing("apply in.stow moves -o out", reads: ["show out", "show in.stow"])
   })
 }
+
+test "a port that isn't due is refused, with the one that is" with scenarios {
+  port = each("MYPKG", "NLRTM", "sgsin")
+  with_tool(() => {
+    expect run_command("apply in.stow moves --port {port} -o out")
+      == failed(1, ["in.stow: no call is due, so none can be made at {port}"])
+    write_file("calls.txt", "ports SGSIN MYPKG\n{arrival}")
+    expect run_command("pack calls.txt -o calls") == CommandResult {}
+    expect run_command("apply calls moves --port {port} -o out")
+      == failed(1, ["calls: the call that's due is at SGSIN, and not at {port}"])
+    expect scenarios.read_file("out") is none
+  })
+}
+
+test "after its last call, a plan is saved as if it had never had any" with scenarios {
+  with_tool(() => {
+    write_file("last.txt", "ports SGSIN\n" + arrival.replace("01-01-H1", "01-01-H1 for SGSIN"))
+    write_file("load", "load N short 5 01-01-H1")
+    expect run_command("pack last.txt -o last") == CommandResult {}
+    expect run_command("apply last load --port SGSIN -o out")
+      == CommandResult { stdout: lists.replace("from 01-01-H1", "from 01-01-H1  for SGSIN") }
+    expect run_command("apply in.stow moves -o plain") == CommandResult { stdout: lists }
+    expect scenarios.read_file_bytes("out") == scenarios.read_file_bytes("plain")
+  })
+}

@@ -2,7 +2,7 @@
 // order of the moves doesn't matter.
 import ./access { Obstacle, blocks, is_on_cover_over, is_over, rests_on }
 import ./layout { CoverId }
-import ./plan { Calls, Cargo, Container, ContainerId, Plan }
+import ./plan { Calls, Cargo, Container, ContainerId, Plan, PortCode }
 import ./position { Position }
 import ./settle { is_lowered }
 import ./weight { Overload }
@@ -27,7 +27,9 @@ pub type MoveError =
   | not_aboard(ContainerId)
   | already_aboard(ContainerId)
   | wrong_length(ContainerId, Position)
+  | due_here(ContainerId)
 
+pub data WrongPort { named: Text, due: PortCode? }
 pub data BadMoves { errors: List<MoveError> }
 pub data Overweight { overloads: List<Overload> }
 
@@ -75,29 +77,62 @@ spec fn PortCall.is_open(self, at: Position) -> Bool {
   }
 }
 
-pub fn apply(arrival: Plan, listed: MoveList) -> PortCall {
-  spec moves = listed.moves
+// With a `port`, this is the plan's first call. Without one, only the listed moves are made.
+pub fn apply(arrival: Plan, listed: MoveList, port: Text? = none) -> PortCall {
+  spec moves = with_discharge(listed.moves, arrival.cargo, port)
 
-  // Every arriving container departs or is unloaded, and never both. It's unloaded only if asked.
+  // Only the first call can be made, and then it's no longer to come.
+  claim (fails WrongPort) == (port is some(named) and arrival.calls.first() != named)
+  claim if succeeds {
+    if listed.calls is some(calls) {
+      result.departure.calls == calls
+    } else if port is some(named) {
+      [named] + result.departure.calls == arrival.calls
+    } else {
+      result.departure.calls == arrival.calls
+    }
+  }
+
+  // No container is carried past its port.
+  claim if succeeds and port is not none {
+    every id, was in arrival.cargo {
+      if was.port == port {
+        result.unloaded.has(id) and not result.departure.cargo.has(id)
+      }
+    }
+  }
+
+  claim if succeeds {
+    plan.is_deliverable(result.departure.cargo, result.departure.calls)
+  }
+
+  // Every arriving container departs or is unloaded, and never both. It's unloaded only if asked,
+  // or if it's for this port.
   claim if succeeds {
     every id, _ in arrival.cargo { result.departure.cargo.has(id) != result.unloaded.has(id) }
   }
 
   claim if succeeds {
     every id: ContainerId {
-      result.unloaded.get(id) == if moves.get(id) == :unload { arrival.cargo.get(id) } else { none }
+      result.unloaded.get(id)
+        == if listed.moves.get(id) == :unload
+            or (port is not none and arrival.cargo.get(id)?.port == port) {
+              arrival.cargo.get(id)
+            } else {
+              none
+            }
     }
   }
 
   // Nothing appears from nowhere, and loads and shifts end up where they were sent.
   claim if succeeds {
     every id, _ in result.departure.cargo {
-      arrival.cargo.has(id) or moves.get(id) is some(:load(_))
+      arrival.cargo.has(id) or listed.moves.get(id) is some(:load(_))
     }
   }
 
   claim if succeeds {
-    every id, move in moves {
+    every id, move in listed.moves {
       is_done(move, arrival.cargo.get(id), result.departure.cargo.get(id))
     }
   }
@@ -170,18 +205,18 @@ pub fn apply(arrival: Plan, listed: MoveList) -> PortCall {
     }
   }
 
-  claim if succeeds { result.departure.calls == (listed.calls else arrival.calls) }
   claim if succeeds { identical(result.departure.layout, arrival.layout) }
   claim if succeeds { weight.is_within_limits(result.departure) }
 
-  work = listed.moves
-  errors = move_errors(arrival.cargo, work)
+  remaining = calls_after(arrival.calls, port)
+  work = with_discharge(listed.moves, arrival.cargo, port)
+  errors = move_errors(arrival.cargo, work, port)
   if not errors.is_empty() { fail BadMoves { errors } }
 
   goals = goals_of(arrival.cargo, work)
   lifted = lifted_by(work, access.obstacles(arrival, goals))
   cargo = settle.settle(moved(arrival.cargo, work), unnamed(lifted, work))
-  departure = Plan.new(arrival.layout, cargo, listed.calls else arrival.calls)
+  departure = Plan.new(arrival.layout, cargo, listed.calls else remaining)
   overloads = weight.overloads(departure)
   if not overloads.is_empty() { fail Overweight { overloads } }
 
@@ -191,6 +226,32 @@ pub fn apply(arrival: Plan, listed: MoveList) -> PortCall {
     lifted,
     opened: access.covers_to_open(arrival.layout, goals),
   }
+}
+
+fn calls_after(calls: Calls, port: Text?) -> Calls {
+  named = port else return calls
+  if calls.first() != named { fail WrongPort { named, due: calls.first() } }
+  copy calls[1..]
+}
+
+fn is_for(container: Container, port: Text?) -> Bool { port is not none and container.port == port }
+
+// Adds an unload for each container that's for this port. One that has a move keeps it, so that a
+// shift or a load of it can be refused.
+fn with_discharge(listed: Moves, arriving: Cargo, port: Text?) -> Moves {
+  claim every id, move in listed { result.get(id) == move }
+  claim every id: ContainerId {
+    listed.has(id)
+      or result.get(id)
+        == if port is not none and arriving.get(id)?.port == port { :unload } else { none }
+  }
+
+  var moves = copy listed
+  for id, container in arriving {
+    if is_for(container, port) and not listed.has(id) { moves[id] = :unload }
+  }
+
+  moves
 }
 
 spec fn is_done(move: Move, before: Container?, after: Container?) -> Bool {
@@ -206,21 +267,23 @@ spec fn is_done(move: Move, before: Container?, after: Container?) -> Bool {
   }
 }
 
-fn move_errors(cargo: Cargo, moves: Moves) -> List<MoveError> {
-  claim result.is_empty() == every id, move in moves { move_error(id, move, cargo.get(id)) is none }
+fn move_errors(cargo: Cargo, moves: Moves, port: Text?) -> List<MoveError> {
+  claim result.is_empty()
+    == every id, move in moves { move_error(id, move, cargo.get(id), port) is none }
 
   var errors = List<MoveError>()
   for id, move in moves {
-    if move_error(id, move, cargo.get(id)) is some(error) { errors.push(error) }
+    if move_error(id, move, cargo.get(id), port) is some(error) { errors.push(error) }
   }
 
   errors
 }
 
-fn move_error(id: ContainerId, move: Move, aboard: Container?) -> MoveError? {
+fn move_error(id: ContainerId, move: Move, aboard: Container?, port: Text? = none) -> MoveError? {
   match (move, aboard) {
     (:load(_), some(_)) => :already_aboard(id)
     (:unload | :shift(_), none) => :not_aboard(id)
+    (:shift(_), some(was)) if is_for(was, port) => :due_here(id)
     (:shift(to), some(was)) if to.is_long() != was.position.is_long() => :wrong_length(id, to)
     else => none
   }
@@ -341,6 +404,17 @@ pub MoveError is Shown {
       :not_aboard(id) => "{id} isn't aboard"
       :already_aboard(id) => "{id} can't be loaded, since it's already aboard"
       :wrong_length(id, position) => "{id} is the wrong length for {position}"
+      :due_here(id) => "{id} can't be shifted, since it's for this port"
+    }
+  }
+}
+
+pub WrongPort is Shown {
+  fn text(self) -> Text {
+    if @due is some(due) {
+      "the call that's due is at {due}, and not at {@named}"
+    } else {
+      "no call is due, so none can be made at {@named}"
     }
   }
 }

@@ -77,8 +77,8 @@ test "an overweight ship can arrive, but not depart" {
   expect call("A 02-01-D1 100", load: "N 02-02-D1 51") fails Overweight { .. }
 }
 
-fn on_voyage(calls: Str, arriving: Str, listed: MoveList) -> PortCall {
-  apply(Plan.new(ship(), cargo_of(arriving), calls_of(calls)), listed)
+fn on_voyage(calls: Str, arriving: Str, listed: MoveList, port: Text? = none) -> PortCall {
+  apply(Plan.new(ship(), cargo_of(arriving), calls_of(calls)), listed, port)
 }
 
 const for_two_ports = "A 01-01-H1 for SGSIN, B 01-01-H2 for MYPKG, C 01-01-D1 for MYPKG, D 03-01-D1"
@@ -103,4 +103,38 @@ test "each departing container whose port isn't among the departure's calls is r
   }
 
   panic("the moves were accepted")
+}
+
+test "a call unloads all that's for its port, with or without a line" {
+  done =
+    on_voyage("MYPKG SGSIN MYPKG", for_two_ports, moves_of(unload: each("", "B", "B C")), "MYPKG")
+  expect done.unloaded == cargo_of("B 01-01-H2 for MYPKG, C 01-01-D1 for MYPKG")
+  expect done.lifted.keys() == ["D"]
+  expect done.departure.calls == calls_of("SGSIN MYPKG")
+}
+
+test "a load for this port needs a later call here" {
+  load = "N 02-04-D1 for SGSIN"
+  expect on_voyage("SGSIN", "", moves_of(load: load), "SGSIN") fails Unsound {
+    faults: [:no_call("N", "SGSIN")],
+  }
+
+  expect on_voyage("SGSIN SGSIN", "", moves_of(load: load), "SGSIN").departure.cargo
+    == cargo_of(load)
+  expect on_voyage("SGSIN", "", moves_of(load: load, ports: "SGSIN"), "SGSIN").departure.cargo
+    == cargo_of(load)
+}
+
+test "a container for this port can't be shifted or loaded, even if there's a later call here" {
+  listed = moves_of(load: "B 01-04-D1 for MYPKG", shift: "C 03-04-D1, X 05-04-D1")
+  expect on_voyage("MYPKG SGSIN MYPKG", for_two_ports, listed, "MYPKG") fails BadMoves {
+    errors: [:already_aboard("B"), :due_here("C"), :not_aboard("X")],
+  }
+}
+
+test "a call can't leave a long container on one short one" {
+  arriving = "A 01-01-D1 for SGSIN, B 03-01-D1, L 02-01-D2"
+  expect on_voyage("SGSIN", arriving, moves_of(), "SGSIN") fails Unsound {
+    faults: [:unsupported("L", _)],
+  }
 }
