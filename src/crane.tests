@@ -4,7 +4,8 @@ import random { Rng }
 import ./access { Obstacle }
 import ./layout { CoverId, CoverNumber }
 import ./model_ship { ModelShip, any_ship, bays, max_tiers, row_count }
-import ./plan { Cargo, Container, ContainerId, Plan, Unsound }
+import ./overstow { Overstow }
+import ./plan { Calls, Cargo, Container, ContainerId, Plan, PortCode, Unsound }
 import ./plan_file
 import ./plan_text
 import ./port_call { BadMoves, LiftReason, MoveList, Moves, Overweight, WrongPort }
@@ -93,19 +94,70 @@ fn Crane.is_overweight(self) -> Bool {
   ) or @ship.cover_limits.any((id, max_kg) => kg_of(@standing_on(id)) > max_kg)
 }
 
-data Call { ship: ModelShip, arriving: Cargo, moves: Moves }
+// Returns the containers that this one blocks.
+fn Crane.buried_by(self, id: ContainerId) -> List<ContainerId> {
+  upper = @aboard.get(id)?.position else return []
+  below =
+    List.filled_by(max_tiers, step => cells(upper, tiers_up: -1 - step)).flat_map(each => each)
+  @aboard.keys().filter(other => {
+    lower = @aboard[other].position
+    cells(lower).any(cell => below.has(cell))
+      or (upper.stack.level == :deck
+        and lower.stack.level == :hold
+        and @ship.stacks[upper.stack].cover == @ship.stacks[lower.stack].cover)
+  })
+}
+
+// Follows the voyage for each container, until it leaves or one that it blocks has to.
+fn Crane.overstows(self, arrived: Crane, calls: Calls) -> Map<ContainerId, Overstow> {
+  var found = Map<ContainerId, Overstow>()
+  for id, container in @aboard {
+    for port in calls {
+      if container.port == port { break }
+      if @buried_by(id).any(other => @aboard[other].port == port) {
+        is_old = arrived.buried_by(id).any(other => @aboard.get(other)?.port == port)
+        found[id] = Overstow { blocks: port, is_new: not is_old }
+        break
+      }
+    }
+  }
+
+  found
+}
+
+data Call {
+  ship: ModelShip,
+  arriving: Cargo,
+  moves: Moves,
+  calls: Calls = [],
+  new_calls: Calls? = none,
+  port: Text? = none,
+}
 
 data Worked {
   departure: Cargo,
   unloaded: Cargo,
   lifted: Map<ContainerId, LiftReason>,
   opened: Set<CoverId>,
+  calls: Calls,
+  overstows: Map<ContainerId, Overstow>,
 }
 
-type Outcome = worked(Worked) | unsound | overweight
+type Outcome = worked(Worked) | wrong_port | bad_moves | unsound | overweight
 
 fn by_crane(call: Call) -> Outcome {
-  Call { ship, arriving, moves } = call
+  Call { ship, arriving, .. } = call
+  var moves = copy call.moves, calls = copy call.calls
+  if call.port is some(port) {
+    if calls.is_empty() or calls.remove(0) != port { return :wrong_port }
+    for id, container in arriving {
+      if container.port == port and moves.get_or_insert(id, :unload) != :unload {
+        return :bad_moves
+      }
+    }
+  }
+
+  if call.new_calls is some(given) { calls = given }
   var crane = Crane { ship, aboard: arriving }, sent: Cargo = Map(), unloaded: Cargo = Map()
   for id, move in moves {
     match move {
@@ -149,23 +201,48 @@ fn by_crane(call: Call) -> Outcome {
   }
 
   if not waiting.all(id => crane.aboard.has(id)) { return :unsound }
+  if crane.aboard.any((_, each) => each.port is some(port) and not calls.has(port)) {
+    return :unsound
+  }
+
   if crane.is_overweight() { return :overweight }
-  :worked(Worked { departure: crane.aboard, unloaded, lifted, opened: crane.opened })
+  overstows = crane.overstows(Crane { ship, aboard: arriving }, calls)
+  :worked(Worked {
+    departure: crane.aboard,
+    unloaded,
+    lifted,
+    opened: crane.opened,
+    calls,
+    overstows,
+  })
 }
 
 fn by_program(call: Call) -> Outcome {
   arrival = call.arrival()
-  done = port_call.apply(arrival, MoveList { moves: call.moves }) catch e {
+  done = call.apply_to(arrival) catch e {
     return match e {
-      WrongPort(_) => panic("no port is named")
-      BadMoves(_) => panic("each generated move matches the cargo")
+      WrongPort(_) => :wrong_port
+      BadMoves(bad) => {
+        if not bad.errors.all(error => error is :due_here(_)) {
+          panic("each generated move matches the cargo")
+        }
+
+        :bad_moves
+      }
       Unsound(_) => :unsound
       Overweight(_) => :overweight
     }
   }
 
-  port_call.PortCall { departure, unloaded, lifted, opened } = take done
-  :worked(Worked { departure: departure.cargo, unloaded, lifted, opened })
+  port_call.PortCall { departure, unloaded, lifted, opened, overstows } = take done
+  :worked(Worked {
+    departure: departure.cargo,
+    unloaded,
+    lifted,
+    opened,
+    calls: departure.calls,
+    overstows,
+  })
 }
 
 // Most are in one bay and near the bottom, so that they meet. The ship may not have the position.
@@ -191,7 +268,7 @@ fn Crane.any_vacancy(self, span: Span, edit rng: Rng) -> Position? {
   none
 }
 
-fn any_call(seed: Int) -> Call {
+fn any_call(seed: Int, has_ports: Bool) -> Call {
   var rng = random.new(seed), moves: Moves = Map()
   var crane = Crane { ship: any_ship(edit rng) }
   for number in 0..rng.below(200) {
@@ -224,10 +301,45 @@ fn any_call(seed: Int) -> Call {
     }
   }
 
-  Call { ship: crane.ship, arriving: crane.aboard, moves }
+  var call = Call { ship: crane.ship, arriving: crane.aboard, moves }
+  if has_ports { call.add_ports(edit rng) }
+  call
 }
 
-fn Call.arrival(self) -> Plan { Plan.new(plan_text.parse(@ship.as_text()).layout, @arriving) }
+const ports: List<PortCode> = ["SGSIN", "MYPKG", "LKCMB", "NLRTM"]
+
+fn any_calls(edit rng: Rng) -> Calls {
+  List.filled_by(1 + rng.below(7), _ => ports[rng.below(ports.size)])
+}
+
+// Most calls are at the port that's due, and most loads are for a port that's still to come.
+fn Call.add_ports(edit self, edit rng: Rng) {
+  if rng.below(10) != 0 { @calls = any_calls(edit rng) }
+  if rng.below(4) == 0 { @new_calls = any_calls(edit rng) }
+  match rng.below(10) {
+    0 => @port = ports[rng.below(ports.size)]
+    1..=6 => @port = @calls.first()
+    else => {}
+  }
+
+  for id in @arriving.keys() {
+    if rng.below(4) != 0 { @arriving[id].port = rng.choice(@calls) }
+  }
+
+  for id in @moves.keys() {
+    if @moves[id] is :load(container) and rng.below(4) != 0 {
+      @moves[id] = :load(Container { ..container, port: rng.choice(@new_calls else @calls) })
+    }
+  }
+}
+
+fn Call.arrival(self) -> Plan {
+  Plan.new(plan_text.parse(@ship.as_text()).layout, @arriving, @calls)
+}
+
+fn Call.apply_to(self, arrival: Plan) -> port_call.PortCall {
+  port_call.apply(arrival, MoveList { moves: @moves, calls: @new_calls }, @port)
+}
 
 // Says whether a move takes a container out of a hold stack that has no deck stack above it, though
 // there's cargo elsewhere on its cover.
@@ -246,8 +358,9 @@ const call_count = 5000
 
 test "a port call does what the crane does, and refuses what it can't do" {
   set_time_limit(120s)
+  has_ports = each(false, true)
   for seed in 0..call_count {
-    call = any_call(seed)
+    call = any_call(seed, has_ports)
     expected = by_crane(call)
     expect by_program(call) == expected
 
@@ -282,12 +395,18 @@ fn describe(id: ContainerId, container: Container, direction: Str) -> Text {
   "{id} {length} {container.kg} kg {direction} {container.position}"
 }
 
+fn port_words(container: Container) -> Text {
+  if container.port is some(port) { " for {port}" } else { "" }
+}
+
 // The lines that should be printed, with one space between words.
 fn Worked.lines(self, arriving: Cargo) -> List<Text> {
   coming_off = walk(arriving, is_upward: false)
   var lines: List<Text> = ["Unloaded: {@unloaded.size}"]
   for id in coming_off {
-    if @unloaded.has(id) { lines.push(describe(id, arriving[id], "from")) }
+    if @unloaded.has(id) {
+      lines.push(describe(id, arriving[id], "from") + port_words(arriving[id]))
+    }
   }
 
   lines.push("Lifted off temporarily: {@lifted.size}")
@@ -307,29 +426,38 @@ fn Worked.lines(self, arriving: Cargo) -> List<Text> {
 
   loaded = walk(@departure, is_upward: true).filter(id => not arriving.has(id))
   lines.push("Loaded: {loaded.size}")
-  lines += loaded.map(id => describe(id, @departure[id], "to"))
+  lines += loaded.map(id => describe(id, @departure[id], "to") + port_words(@departure[id]))
+  if not @calls.is_empty() { lines.push("Overstows: {@overstows.size}") }
+  for id in walk(@departure, is_upward: false) {
+    overstow = @overstows.get(id) else continue
+    port: Str = @departure[id].port else "none"
+    mark = if overstow.is_new { " new" } else { "" }
+    lines.push("{describe(id, @departure[id], "at")} for {port} blocks {overstow.blocks}{mark}")
+  }
+
   lines.push("Aboard: {arriving.size} on arrival, {@departure.size} on departure")
   lines
 }
 
 test "the printed lists say what the crane did, word for word" {
   set_time_limit(120s)
+  has_ports = each(false, true)
   for seed in 0..call_count {
-    call = any_call(seed)
+    call = any_call(seed, has_ports)
     :worked(worked) = by_crane(call) else continue
     arrival = call.arrival()
-    printed = report.format(arrival, port_call.apply(arrival, MoveList { moves: call.moves }))
+    printed = report.format(arrival, call.apply_to(arrival))
+    expect not printed.contains(" \n")
     expect printed.lines().map(line => line.words().list().join(" ")) == worked.lines(call.arriving)
   }
 }
 
 test "each departure reads back the same, from its file and from its text" {
   set_time_limit(120s)
+  has_ports = each(false, true)
   for seed in 0..call_count {
-    call = any_call(seed)
-    departure = (port_call.apply(call.arrival(), MoveList { moves: call.moves }) catch _ {
-      continue
-    }).departure
+    call = any_call(seed, has_ports)
+    departure = (call.apply_to(call.arrival()) catch _ { continue }).departure
 
     expect plan_file.decode(plan_file.encode(departure)) == departure
     expect plan_text.parse(plan_text.format(departure)) == departure
@@ -340,6 +468,7 @@ type Case = unsound | overweight | lift | shift | in_stack | on_cover | two_cove
 
 fn cases_in(call: Call) -> List<Case> {
   worked = match by_crane(call) {
+    :wrong_port | :bad_moves => panic("no port is named")
     :unsound => return [:unsound]
     :overweight => return [:overweight]
     :worked(worked) => worked
@@ -361,9 +490,48 @@ test "the random calls often meet each case" {
   set_time_limit(120s)
   var counts = Map<Case, Int>()
   for seed in 0..call_count {
-    for case in cases_in(any_call(seed)) { counts.increment(case) }
+    for case in cases_in(any_call(seed, has_ports: false)) { counts.increment(case) }
   }
 
   expect counts[:unsound] > 500 and counts[:lift] > 500
   for case in Case.all { expect counts[case] > 100 }
+}
+
+type PortCase =
+  | wrong_port
+  | due_shifted
+  | discharged
+  | last_call
+  | calls_again
+  | rerouted
+  | new_overstow
+  | old_overstow
+
+fn port_cases_in(call: Call) -> List<PortCase> {
+  worked = match by_crane(call) {
+    :wrong_port => return [:wrong_port]
+    :bad_moves => return [:due_shifted]
+    :unsound | :overweight => return []
+    :worked(worked) => worked
+  }
+
+  PortCase.all.filter(case => match case {
+    :wrong_port | :due_shifted => false
+    :discharged => worked.unloaded.any((id, _) => not call.moves.has(id))
+    :last_call => call.port is not none and worked.calls.is_empty()
+    :calls_again => worked.calls.any(port => call.port == port)
+    :rerouted => call.new_calls is not none
+    :new_overstow => worked.overstows.any((_, overstow) => overstow.is_new)
+    :old_overstow => worked.overstows.any((_, overstow) => not overstow.is_new)
+  })
+}
+
+test "the random calls with ports often meet each case" {
+  set_time_limit(120s)
+  var counts = Map<PortCase, Int>()
+  for seed in 0..call_count {
+    for case in port_cases_in(any_call(seed, has_ports: true)) { counts.increment(case) }
+  }
+
+  for case in PortCase.all { expect counts[case] > 100 }
 }

@@ -2,6 +2,7 @@
 // order of the moves doesn't matter.
 import ./access { Obstacle, blocks, is_on_cover_over, is_over, rests_on }
 import ./layout { CoverId }
+import ./overstow { Overstow }
 import ./plan { Calls, Cargo, Container, ContainerId, Plan, PortCode }
 import ./position { Position }
 import ./settle { is_lowered }
@@ -21,6 +22,7 @@ pub data PortCall {
   unloaded: Cargo,                       // as they were on arrival
   lifted: Map<ContainerId, LiftReason>,  // taken off, and put back
   opened: Set<CoverId>,
+  overstows: Map<ContainerId, Overstow>,
 }
 
 pub type MoveError =
@@ -207,6 +209,9 @@ pub fn apply(arrival: Plan, listed: MoveList, port: Text? = none) -> PortCall {
 
   claim if succeeds { identical(result.departure.layout, arrival.layout) }
   claim if succeeds { weight.is_within_limits(result.departure) }
+  claim if succeeds {
+    identical(result.overstows, overstow.find(arrival, result.departure))
+  }
 
   remaining = calls_after(arrival.calls, port)
   work = with_discharge(listed.moves, arrival.cargo, port)
@@ -220,11 +225,13 @@ pub fn apply(arrival: Plan, listed: MoveList, port: Text? = none) -> PortCall {
   overloads = weight.overloads(departure)
   if not overloads.is_empty() { fail Overweight { overloads } }
 
+  overstows = overstow.find(arrival, departure)
   PortCall {
     departure,
     unloaded: unloaded_by(work, arrival.cargo),
     lifted,
     opened: access.covers_to_open(arrival.layout, goals),
+    overstows,
   }
 }
 

@@ -1,6 +1,7 @@
 // The lists that a planner gets for a port call.
 import unicode
 import ./lines { length_of }
+import ./overstow { Overstow }
 import ./plan { Container, ContainerId, Plan }
 import ./port_call { LiftReason, PortCall }
 import ./work_lists
@@ -16,11 +17,13 @@ pub fn format(arrival: Plan, call: PortCall) -> Text {
 
   opened: List<List<Text>> = lists.opened.map(cover => ["{cover}"])
   loaded = lists.loaded.map(id => row_with_port(id, departing[id], "to"))
+  overstows = lists.overstows.map(id => overstow_row(id, departing[id], call.overstows[id]))
 
   section("Unloaded", unloaded)
     + section("Lifted off temporarily", lifted)
     + section("Covers opened", opened)
     + section("Loaded", loaded)
+    + (if call.departure.calls.is_empty() { "" } else { section("Overstows", overstows) })
     + "Aboard: {arrival.cargo.size} on arrival, {departing.size} on departure\n"
 }
 
@@ -32,6 +35,13 @@ fn row(id: ContainerId, container: Container, direction: Str) -> List<Text> {
 fn row_with_port(id: ContainerId, container: Container, direction: Str) -> List<Text> {
   var cells = row(id, container, direction)
   if container.port is some(port) { cells.push("for {port}") }
+  cells
+}
+
+fn overstow_row(id: ContainerId, container: Container, overstow: Overstow) -> List<Text> {
+  port: Str = container.port else "none"
+  var cells = row(id, container, "at") + ["for {port}", "blocks {overstow.blocks}"]
+  if overstow.is_new { cells.push("new") }
   cells
 }
 

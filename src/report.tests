@@ -94,6 +94,7 @@ test "a port is the last column of what's unloaded or loaded, and of nothing els
     Loaded: 2
       M  long   1 kg  to 02-01-D1
       N  long  10 kg  to 06-01-D1  for SGSIN
+    Overstows: 0
     Aboard: 3 on arrival, 3 on departure
 
     """

@@ -9,15 +9,18 @@ pub data WorkLists {
   lifted: List<ContainerId>,
   opened: List<CoverId>,
   loaded: List<ContainerId>,
+  overstows: List<ContainerId>,
 }
 
 pub fn of(arrival: Plan, call: PortCall) -> WorkLists {
   require every id, _ in call.unloaded { arrival.cargo.has(id) }
   require every id, _ in call.lifted { arrival.cargo.has(id) }
+  require every id, _ in call.overstows { call.departure.cargo.has(id) }
 
   // Each list has all that it should and nothing else, and has it once.
   claim every id: ContainerId { result.unloaded.has(id) == call.unloaded.has(id) }
   claim every id: ContainerId { result.lifted.has(id) == call.lifted.has(id) }
+  claim every id: ContainerId { result.overstows.has(id) == call.overstows.has(id) }
   claim every cover: CoverId { result.opened.has(cover) == call.opened.has(cover) }
   claim every id: ContainerId {
     result.loaded.has(id) == (call.departure.cargo.has(id) and not arrival.cargo.has(id))
@@ -25,11 +28,13 @@ pub fn of(arrival: Plan, call: PortCall) -> WorkLists {
 
   claim has_no_repeats(result.unloaded) and has_no_repeats(result.lifted)
   claim has_no_repeats(result.opened) and has_no_repeats(result.loaded)
+  claim has_no_repeats(result.overstows)
 
   // Whoever works down a list never finds a later container of it in the way, or needs one as
   // support.
   claim is_top_down(result.unloaded, arrival.cargo) and is_top_down(result.lifted, arrival.cargo)
   claim is_bottom_up(result.loaded, call.departure.cargo)
+  claim is_top_down(result.overstows, call.departure.cargo)
 
   departing = call.departure.cargo
   WorkLists {
@@ -37,6 +42,7 @@ pub fn of(arrival: Plan, call: PortCall) -> WorkLists {
     lifted: top_down(call.lifted.keys(), arrival.cargo),
     opened: call.opened.keys().sorted_by(cover => (cover.bay, cover.number)),
     loaded: bottom_up(departing.keys().filter(id => not arrival.cargo.has(id)), departing),
+    overstows: top_down(call.overstows.keys(), departing),
   }
 }
 
