@@ -1,7 +1,7 @@
 // Finds the departing containers that block others which are due earlier.
 import ./access { is_on_cover_over }
 import ./layout { CoverId, Layout }
-import ./plan { Calls, Cargo, ContainerId, Plan, PortCode }
+import ./plan { Calls, Cargo, Container, ContainerId, Plan, PortCode }
 import ./position { Position, StackId }
 
 // `blocks` is the port of the earliest due container that's blocked.
@@ -20,95 +20,251 @@ spec fn is_due_before(calls: [PortCode], one: PortCode?, other: PortCode?) -> Bo
   }
 }
 
+// It blocks a container that's due earlier than itself.
+spec fn is_overstowing(plan: Plan, upper: Container) -> Bool {
+  blocks_before(plan, upper.position, upper.port)
+}
+
+spec fn blocks_before(plan: Plan, at: Position, port: PortCode?) -> Bool {
+  any _, lower in plan.cargo {
+    is_blocking(plan.layout, at, lower.position) and is_due_before(plan.calls, lower.port, port)
+  }
+}
+
+// It blocks a container for this port, and none that's due before that.
+spec fn is_earliest(plan: Plan, upper: Container, port: PortCode) -> Bool {
+  not blocks_before(plan, upper.position, port) and any _, lower in plan.cargo {
+    is_blocking(plan.layout, upper.position, lower.position) and lower.port == port
+  }
+}
+
+// On arrival, it blocked a container for this port which is still aboard on departure.
+spec fn blocked_already(arrival: Plan, departure: Plan, id: ContainerId, port: PortCode) -> Bool {
+  arrival.cargo.get(id) is some(upper) and any lower_id, lower in arrival.cargo {
+    is_blocking(arrival.layout, upper.position, lower.position)
+      and lower.port == port
+      and departure.cargo.has(lower_id)
+  }
+}
+
 pub fn find(arrival: Plan, departure: Plan) -> Map<ContainerId, Overstow> {
-  // It has every departing container that blocks one due earlier, and no other.
   claim every id: ContainerId {
-    result.has(id)
-      == (departure.cargo.get(id) is some(upper) and any _, lower in departure.cargo {
-        is_blocking(departure.layout, upper.position, lower.position)
-          and is_due_before(departure.calls, lower.port, upper.port)
-      })
+    result.has(id) == (departure.cargo.get(id) is some(upper) and is_overstowing(departure, upper))
   }
 
-  // Each blocks a container for the port that's given, and none that's due before that.
   claim every id, overstow in result {
-    departure.cargo.get(id) is some(upper)
-      and (any _, lower in departure.cargo {
-        is_blocking(departure.layout, upper.position, lower.position)
-          and lower.port == overstow.blocks
-      })
-      and every _, lower in departure.cargo {
-        not (is_blocking(departure.layout, upper.position, lower.position)
-          and is_due_before(departure.calls, lower.port, overstow.blocks))
-      }
+    departure.cargo.get(id) is some(upper) and is_earliest(departure, upper, overstow.blocks)
   }
 
-  // It's new unless, on arrival, it blocked a container for that port which is still aboard.
   claim every id, overstow in result {
-    overstow.is_new
-      == not (arrival.cargo.get(id) is some(upper) and any lower_id, lower in arrival.cargo {
-        is_blocking(arrival.layout, upper.position, lower.position)
-          and lower.port == overstow.blocks
-          and departure.cargo.has(lower_id)
-      })
+    overstow.is_new == not blocked_already(arrival, departure, id, overstow.blocks)
   }
 
   var found = Map<ContainerId, Overstow>()
   calls = departure.calls
   if calls.is_empty() { return found }
 
+  staying = arrival.cargo.filter((id, _) => departure.cargo.has(id))
+  before = Stowed.new(arrival.layout, staying, calls)
   now = Stowed.new(departure.layout, departure.cargo, calls)
-  before =
-    Stowed.new(arrival.layout, arrival.cargo.filter((id, _) => departure.cargo.has(id)), calls)
   for id, container in departure.cargo {
-    earliest = now.blocked_by(departure.layout, container.position).min() else continue
-    if earliest >= due_at(calls, container.port) { continue }
-    was_blocked = arrival.cargo.get(id) is some(was)
-      and before.blocked_by(arrival.layout, was.position).has(earliest)
-    found[id] = Overstow { blocks: calls[earliest], is_new: not was_blocked }
+    invariant every each: ContainerId {
+      found.has(each)
+        == (not _rest.has(each)
+          and departure.cargo.get(each) is some(upper)
+          and is_overstowing(departure, upper))
+    }
+
+    invariant every each, overstow in found {
+      departure.cargo.get(each) is some(upper) and is_earliest(departure, upper, overstow.blocks)
+    }
+
+    invariant every each, overstow in found {
+      overstow.is_new == not blocked_already(arrival, departure, each, overstow.blocks)
+    }
+
+    port = overstowed_port(departure, now, container) else continue
+    is_new = not (arrival.cargo.get(id) is some(was)
+      and before.blocked_by(arrival.layout, was.position).has(due_at(calls, port)))
+    prove every other: PortCode? {
+      (due_at(calls, other) == due_at(calls, port)) == (other == port)
+    }
+
+    prove every each, lower in staying {
+      arrival.cargo.get(each) == lower and departure.cargo.has(each)
+    }
+
+    prove is_new
+      == not (arrival.cargo.get(id) is some(was)
+        and buries(arrival.layout, staying, calls, was.position, due_at(calls, port)))
+    prove is_new == not blocked_already(arrival, departure, id, port)
+    found[id] = Overstow { blocks: port, is_new }
   }
 
   found
+}
+
+// Returns the port of the earliest due container that this one blocks, if that's due before it.
+fn overstowed_port(plan: Plan, stowed: Stowed, container: Container) -> PortCode? {
+  proved require stowed.is_of(plan.layout, plan.cargo, plan.calls)
+
+  claim (result is not none) == is_overstowing(plan, container)
+  claim if result is some(port) { plan.calls.has(port) and is_earliest(plan, container, port) }
+
+  dues = stowed.blocked_by(plan.layout, container.position)
+  prove every _, lower in plan.cargo {
+    if is_blocking(plan.layout, container.position, lower.position) {
+      dues.has(due_at(plan.calls, lower.port))
+    }
+  }
+
+  earliest = try dues.min()
+  prove buries(plan.layout, plan.cargo, plan.calls, container.position, earliest)
+  if earliest < due_at(plan.calls, container.port) { plan.calls[earliest] } else { none }
 }
 
 // The index of a container's call. One with no port is due after the last.
 type Due = u8
 
 fn due_at(calls: Calls, port: PortCode?) -> Due {
+  claim result <= calls.size
+  claim result == calls.size or port == calls[result]
+  claim every made in 0..result { port != calls[made] }
+
   u8(calls.find_where(each => port == each) else calls.size)
 }
 
 // When the cargo is due, by stack and by cover, so that no search goes through the whole ship.
-type Stowed {
-  in_stack: Map<StackId, List<(Position, Due)>> = Map(),
-  below_cover: Map<CoverId, List<Due>> = Map(),
+type Stowed { in_stack: InStack, below_cover: BelowCover }
+type InStack = Map<StackId, List<(Position, Due)>>
+type BelowCover = Map<CoverId, List<Due>>
+
+spec fn Stowed.blocks(self, layout: Layout, at: Position, due: Due) -> Bool {
+  (layout.cover_under(at.stack) is some(cover) and lists(@below_cover, cover, due))
+    or any lower: Position {
+      lists(@in_stack, at.stack, (lower, due))
+        and lower.tier < at.tier
+        and lower.span.overlaps(at.span)
+    }
+}
+
+spec fn lists<K: Key, V: Equal>(groups: Map<K, List<V>>, key: K, item: V) -> Bool {
+  groups.get(key) is some(group) and group.has(item)
+}
+
+// This position blocks a container that's due at this call.
+spec fn buries(layout: Layout, cargo: Cargo, calls: Calls, at: Position, due: Due) -> Bool {
+  any _, lower in cargo {
+    is_blocking(layout, at, lower.position) and due_at(calls, lower.port) == due
+  }
+}
+
+// It gives the same answers as a search of this cargo.
+spec fn Stowed.is_of(self, layout: Layout, cargo: Cargo, calls: Calls) -> Bool {
+  every at: Position {
+    every due: Due {
+      @blocks(layout, at, due) == buries(layout, cargo, calls, at, due)
+    }
+  }
 }
 
 fn Stowed.new(layout: Layout, cargo: Cargo, calls: Calls) -> Stowed {
-  var stowed = Stowed {}
-  for _, container in cargo {
-    at = container.position
-    due = due_at(calls, container.port)
-    stowed.in_stack.get_or_insert(at.stack, []).push((at, due))
-    if layout.cover_over(at.stack) is some(cover) {
-      stowed.below_cover.get_or_insert(cover, []).push_unique(due)
+  claim result.is_of(layout, cargo, calls)
+
+  Stowed { in_stack: by_stack(cargo, calls), below_cover: by_cover(layout, cargo, calls) }
+}
+
+fn by_stack(cargo: Cargo, calls: Calls) -> InStack {
+  claim every _, each in cargo {
+    lists(result, each.position.stack, (each.position, due_at(calls, each.port)))
+  }
+
+  claim every id, stack in result {
+    every entry in stack {
+      entry.0.stack == id and any _, each in cargo {
+        each.position == entry.0 and due_at(calls, each.port) == entry.1
+      }
     }
   }
 
-  stowed
+  var stacks: InStack = Map()
+  for _, container in cargo {
+    invariant every id, each in cargo {
+      _rest.has(id) or lists(stacks, each.position.stack, (each.position, due_at(calls, each.port)))
+    }
+
+    invariant every id, stack in stacks {
+      every entry in stack {
+        entry.0.stack == id and any _, each in cargo {
+          each.position == entry.0 and due_at(calls, each.port) == entry.1
+        }
+      }
+    }
+
+    at = container.position
+    stacks.get_or_insert(at.stack, []).push((at, due_at(calls, container.port)))
+  }
+
+  stacks
+}
+
+fn by_cover(layout: Layout, cargo: Cargo, calls: Calls) -> BelowCover {
+  claim every _, each in cargo {
+    if layout.cover_over(each.position.stack) is some(cover) {
+      lists(result, cover, due_at(calls, each.port))
+    }
+  }
+
+  claim every cover, dues in result {
+    every due in dues {
+      any _, each in cargo {
+        layout.lies_below(each.position.stack, cover) and due_at(calls, each.port) == due
+      }
+    }
+  }
+
+  var covers: BelowCover = Map()
+  for _, container in cargo {
+    invariant every id, each in cargo {
+      if not _rest.has(id) and layout.cover_over(each.position.stack) is some(cover) {
+        lists(covers, cover, due_at(calls, each.port))
+      }
+    }
+
+    invariant every cover, dues in covers {
+      every due in dues {
+        any _, each in cargo {
+          layout.lies_below(each.position.stack, cover) and due_at(calls, each.port) == due
+        }
+      }
+    }
+
+    if layout.cover_over(container.position.stack) is some(cover) {
+      covers.get_or_insert(cover, []).push_unique(due_at(calls, container.port))
+    }
+  }
+
+  covers
 }
 
 // Returns when the containers that this position blocks are due.
 fn Stowed.blocked_by(self, layout: Layout, at: Position) -> List<Due> {
+  claim every due: Due { result.has(due) == @blocks(layout, at, due) }
+
   var dues = List<Due>()
-  if layout.cover_under(at.stack) is some(cover) and @below_cover.get(cover) is some(below) {
-    dues.extend(below)
+  if @in_stack.get(at.stack) is some(stack) {
+    for index, (lower, due) in stack {
+      invariant every each in dues { @blocks(layout, at, each) }
+      invariant every entry in stack[..index] {
+        if entry.0.tier < at.tier and entry.0.span.overlaps(at.span) { dues.has(entry.1) }
+      }
+
+      if lower.tier < at.tier and lower.span.overlaps(at.span) { dues.push(due) }
+    }
   }
 
-  if @in_stack.get(at.stack) is some(stack) {
-    for (other, due) in stack {
-      if other.tier < at.tier and other.span.overlaps(at.span) { dues.push(due) }
-    }
+  if layout.cover_under(at.stack) is some(cover) and @below_cover.get(cover) is some(below) {
+    dues.extend(below)
   }
 
   dues

@@ -75,7 +75,7 @@ spec fn is_beneath(cargo: Cargo, at: Position, span: Span) -> Bool {
 }
 
 // Every container's port is still to come.
-pub spec fn is_deliverable(cargo: Cargo, calls: [PortCode]) -> Bool {
+spec fn is_deliverable(cargo: Cargo, calls: [PortCode]) -> Bool {
   every _, container in cargo {
     if container.port is some(port) { calls.has(port) }
   }

@@ -95,17 +95,13 @@ pub fn apply(arrival: Plan, listed: MoveList, port: Text? = none) -> PortCall {
     }
   }
 
-  // No container is carried past its port.
+  // No container is carried past its port. Plan claims that the others' ports are still to come.
   claim if succeeds and port is not none {
     every id, was in arrival.cargo {
       if was.port == port {
         result.unloaded.has(id) and not result.departure.cargo.has(id)
       }
     }
-  }
-
-  claim if succeeds {
-    plan.is_deliverable(result.departure.cargo, result.departure.calls)
   }
 
   // Every arriving container departs or is unloaded, and never both. It's unloaded only if asked,
@@ -224,6 +220,12 @@ pub fn apply(arrival: Plan, listed: MoveList, port: Text? = none) -> PortCall {
   departure = Plan.new(arrival.layout, cargo, listed.calls else remaining)
   overloads = weight.overloads(departure)
   if not overloads.is_empty() { fail Overweight { overloads } }
+
+  prove every id, was in arrival.cargo {
+    every goal in goals {
+      if blocks(arrival.layout, was.position, goal) { work.has(id) or lifted.has(id) }
+    }
+  }
 
   overstows = overstow.find(arrival, departure)
   PortCall {
