@@ -2,6 +2,7 @@
 
 Applies a port's moves to a ship's binary stowage plan. It checks support and weight limits, writes
 the departure plan, and lists what's unloaded, what's lifted off temporarily and what's loaded.
+If the plan knows its ports, it unloads each port's cargo by itself, and lists what buries other cargo.
 
 Build it with `stet release -o out/stow`. Then:
 
@@ -43,7 +44,7 @@ Each line is one move, and `#` starts a comment. Their order doesn't matter, and
 have only one. An id is up to 11 capital letters and digits, and weights are in kilograms.
 
     unload ID
-    load ID short|long KG POSITION
+    load ID short|long KG POSITION [for PORT]
     shift ID POSITION
 
 A position is where the container stands on departure. One that's lifted to reach others goes back
@@ -53,19 +54,50 @@ when a long one loses one of its two short ones, load something into the gap or 
 ## A plan as text
 See [example/arrival.txt](example/arrival.txt). A cover is listed before the stacks that name it.
 
+    ports PORT...
     cover BAY-CN max KG
     stack BAY-ROW-H|D tiers N max KG [cover N]
-    container ID short|long KG POSITION
+    container ID short|long KG POSITION [for PORT]
+
+## Ports
+A plan may have one line such as `ports SGSIN MYPKG LKCMB`, with its 1 to 255 calls still to make, in
+order. A code is five capital letters or digits, and may repeat. A container's port has to be among
+them. It's due at the first call there, and one with no port is due after every call.
+
+    out/stow apply arrival.stow moves.txt --port SGSIN --out departure.stow
+
+This makes the plan's first call, and any other port is refused. Each container for that port is
+unloaded as if it had an `unload` line, and can't be shifted. The departure has the remaining calls.
+Without `--port`, nothing is unloaded by itself and the calls stay, as for a late load.
+
+Either way, the moves may have one `ports` line, which gives the departure's calls instead. They're
+refused if a departing container's port isn't among the departure's calls.
+
+The unloaded and loaded lists end with each container's port. If the departure has calls, there's
+one more list, in the order of the unloaded one:
+
+    Overstows: 2
+      B3  short   7000 kg  at 03-02-D1  for none   blocks MYPKG
+      N1  long   12000 kg  at 02-03-D2  for NLRTM  blocks LKCMB  new
+
+A container blocks those that are lower in its stack and share an end with it, and those below the
+cover that its stack stands on. It's listed if one of them is due earlier than itself, with the port
+of the earliest. It's `new` unless, on arrival, it blocked a container for that port which is still
+aboard. An overstow is never a reason to refuse the moves.
 
 ## What's proved
 In every plan that's accepted, on arrival or departure:
 - The ship has at least one stack, so an empty file is never taken for a plan.
 - Each container is in a position that the ship has, no two share one, and each has support.
+- Each container's port, if it has one, is among the plan's calls.
 
 For every list of moves that's accepted:
-- Each arriving container is in the departure plan or the unloaded list, and never both. Only those
-  that were asked for are unloaded, and nothing else appears but the loads.
-- Loads and shifts end up where they were sent. No container changes its weight or length.
+- Each arriving container is in the departure plan or the unloaded list, and never both. Those that are
+  unloaded are exactly those that were asked for, and all that arrived for the port of `--port`.
+  Nothing else appears but the loads.
+- That port is the plan's first call. The departure's calls are those that the moves give, or else
+  the arrival's, less the one that was made.
+- Loads and shifts end up where they were sent. No container changes its weight, length or port.
 - The lifted containers are exactly those that are shifted, and those that stay aboard but are in or
   above a position to be reached, or on the cover over it. So the deck above a worked hold stack is
   cleared, and nothing is lifted with another left on top.
@@ -75,13 +107,16 @@ For every list of moves that's accepted:
 - A container that no move names stays where it was, unless it's lifted. Then it may be lower in the
   same stack.
 - No stack or cover departs over its weight limit.
+- The overstows are exactly the departing containers that block one due earlier. Each has the port of
+  the earliest that it blocks, and is marked `new` exactly as described above.
 
 In the lists, up to the point where they're put into words:
-- Each container that's unloaded, lifted or loaded, and each cover that's opened, is in its list
-  exactly once, and nothing else is.
-- Containers go bay by bay. What comes off has the deck before the hold and each stack from the top.
-  What's loaded has the hold before the deck and each stack from the bottom. That's within each list,
-  and says nothing of how the lists interleave, or of the order in which lifted containers go back.
+- Each container that's unloaded, lifted, loaded or an overstow, and each cover that's opened, is in
+  its list exactly once, and nothing else is.
+- Containers go bay by bay. What comes off, and the overstows, have the deck before the hold and each
+  stack from the top. What's loaded has the hold before the deck and each stack from the bottom.
+  That's within each list, and says nothing of how the lists interleave, or of the order in which
+  lifted containers go back.
 
 In the commands:
 - `apply` saves nothing but the plan of an accepted list, and only at `--out`.
@@ -90,13 +125,16 @@ In the commands:
 - `apply` and `pack` save only after the system has said that `--out` is none of their inputs.
   Another program could still swap the files in between.
 
-**Checked on every run:** the bytes to be saved read back as the same plan.
+**Checked on every run:** the bytes to be saved read back as the same plan, with the same calls and
+ports.
 
 **Only tested:**
 - That workable moves are accepted, that lifted containers go as low as they can, and the text of the
-  lists: that each entry is printed in its turn, with the right weight, positions and reason. These
-  are compared with a model of a crane, in 5,000 port calls on small random ships. Their stacks differ
-  in height and limit, and a row may lack its hold stack or its deck stack.
+  lists: that each entry is printed in its turn, with the right weight, positions, reason and ports.
+  These are compared with a model of a crane, in 5,000 port calls on small random ships, each made with
+  and without ports. Their stacks differ in height and limit, and a row may lack its hold stack or its
+  deck stack.
+- That a plan with no calls is saved in the same bytes as before there were ports.
 - The order of covers, of rows within a bay, and of the two ends of a tier.
 - That the files are read as they're meant, and that a damaged binary plan is refused. The proofs
   start from the plan and the moves that were read. A text file has no checksum, so one that has lost
