@@ -1,10 +1,9 @@
 # Notes
 
 ## Open questions about the spec
-- **May a `ports` line in the moves be empty, to cancel every call?** Taken as no: it has 1 to 255
-  calls, as in a plan. So a plan loses its last call only by making it, with `--port`.
-- **Is a `--port` that isn't a code at all, such as `sgsin`, a wrong command line?** Taken as no. It's
-  refused like any other port that isn't due, with exit code 1 and the name of the one that is.
+- **May a container that's for the port of `--port` be diverted in that same call?** Taken as no, since
+  rule 7 has it unloaded there, and the ticket refuses a diversion of one with an `unload` line. To
+  keep it aboard, divert it first in a run without `--port`, and then make the call.
 
 ## Rules that must always hold
 1. No two containers share a position, and a long one takes up both of its short positions.
@@ -20,6 +19,8 @@
    departing container's port is still to come.
 8. No container's port is lost or changed by a lift, a shift or being saved.
 9. The overstows list has every departing container that blocks one due earlier, and no other.
+10. A diversion never causes a lift or opens a cover.
+11. A container's port changes only by its own `divert` line, and every change is listed.
 
 ## Other rules
 - All containers are one tier high, and every bay has two short positions.
@@ -31,7 +32,7 @@
 - All that comes off does so before anything goes on, so a container that's unloaded is never listed
   as lifted.
 - A container can't be unloaded and loaded in one call. That's a `shift`, which is listed as lifted.
-  One that's for the port of this call can't be shifted or loaded again.
+  One that's for the port of this call can't be shifted, diverted or loaded again.
 - A load may take the position of a container that stays only if that one is lifted and finds room
   lower down. It then moves without a `shift`, and is listed as lifted.
 - A lifted container is listed with one reason. If several are true, a shift comes first, then the
@@ -41,8 +42,14 @@
 - The text files have no end marker, and an empty list of moves is a call with no moves.
 - A `ports` line may be anywhere in its file. A port may repeat, even twice in a row, and `--port`
   makes just one call.
+- A `ports` line in the moves can't be empty, so a plan loses its last call only by making it.
+- A `--port` that isn't a code at all, such as `sgsin`, is refused like any other port that isn't due,
+  with exit code 1 and the name of the one that is.
+- A container can be diverted to the port of this call only if the ship calls there again.
 - Overstows go by the departure's calls. One isn't `new` if on arrival it blocked a container for the
   listed port that's still aboard, even if that wasn't an overstow then, or it now blocks another.
+  That goes by the port that the blocked one arrived with, even if it's now diverted. An overstow
+  that's itself diverted is always `new`, even if it's now due sooner than it was.
 - An id's check digit isn't tested, since owners' own containers may not have a valid one.
 - `pack` and `show` accept an overweight plan, and `show` warns of it. Every command refuses a plan
   in which containers overlap or lack support, a container's port isn't among the calls, or the ship
@@ -50,8 +57,9 @@
 - `--out` replaces an existing file, unless it's one of the command's inputs.
 - `apply` and `show` don't start if their standard output is a file that they read or save, or the
   pipe that `--out` names. The exit code is 2. A terminal or /dev/null may be both.
-- A refusal lists all the mistakes of the first kind that it finds: bad lines, then a `--port` that
-  isn't due, then moves that don't match the cargo (such as a shift of a container for this port),
+- A refusal lists all the mistakes of the first kind that it finds: bad lines (such as a second
+  `divert` of a container), then a `--port` that isn't due, then moves and diversions that don't match
+  the cargo (such as a shift of a container for this port, or a diversion of one that's unloaded),
   then positions, support and ports that aren't among the calls, then weights.
 - The lists go bay by bay. What comes off is listed deck first and from the top, and what's loaded
   is listed hold first and from the bottom. They aren't a crane's schedule, since the lists interleave,
