@@ -12,8 +12,11 @@ import ./weight { Overload }
 pub type Move = unload | load(Container) | shift(Position)
 pub type Moves = Map<ContainerId, Move>
 
+// The new port of each diverted container. They're kept apart from the moves, which are crane work.
+pub type Diversions = Map<ContainerId, PortCode>
+
 // What the planner asks for. `calls` are the departure's, if the planner gives them.
-pub data MoveList { moves: Moves, calls: Calls? = none }
+pub data MoveList { moves: Moves, diversions: Diversions = Map(), calls: Calls? = none }
 
 pub type LiftReason = shifted | blocking(Obstacle)
 
@@ -30,6 +33,14 @@ pub type MoveError =
   | already_aboard(ContainerId)
   | wrong_length(ContainerId, Position)
   | due_here(ContainerId)
+  | not_diverted(ContainerId, DiversionError)
+
+pub table DiversionError | reason: Str {
+  not_aboard             | "it didn't arrive aboard"
+  due_here               | "it's for this port"
+  unloaded               | "it's to be unloaded"
+  same_port              | "it's already for that port"
+}
 
 pub data WrongPort { named: Text, due: PortCode? }
 pub data BadMoves { errors: List<MoveError> }
@@ -77,6 +88,12 @@ spec fn PortCall.is_open(self, at: Position) -> Bool {
   every cover: CoverId {
     if @departure.layout.lies_below(at.stack, cover) { @opened.has(cover) }
   }
+}
+
+// The container as it arrived, but with the port of its diversion, if it has one.
+spec fn readdressed(arrival: Plan, diversions: Diversions, id: ContainerId) -> Container? {
+  was = try arrival.cargo.get(id)
+  if diversions.get(id) is some(port) { Container { ..was, port } } else { was }
 }
 
 // With a `port`, this is the plan's first call. Without one, only the listed moves are made.
@@ -131,14 +148,22 @@ pub fn apply(arrival: Plan, listed: MoveList, port: Text? = none) -> PortCall {
 
   claim if succeeds {
     every id, move in listed.moves {
-      is_done(move, arrival.cargo.get(id), result.departure.cargo.get(id))
+      is_done(move, readdressed(arrival, listed.diversions, id), result.departure.cargo.get(id))
     }
   }
 
-  // Whatever happens to a container that stays aboard, it's still for the same port.
+  // Whatever else happens to a container that stays aboard, only its own diversion changes its
+  // port.
   claim if succeeds {
     every id, now in result.departure.cargo {
-      if arrival.cargo.get(id) is some(was) { now.port == was.port }
+      if arrival.cargo.get(id) is some(was) { (now.port != was.port) == listed.diversions.has(id) }
+    }
+  }
+
+  // Each diverted container arrived aboard, and departs for its new port.
+  claim if succeeds {
+    every id, new_port in listed.diversions {
+      arrival.cargo.has(id) and result.departure.cargo.get(id)?.port == new_port
     }
   }
 
@@ -163,11 +188,13 @@ pub fn apply(arrival: Plan, listed: MoveList, port: Text? = none) -> PortCall {
     }
   }
 
-  // A container that no move names is left as it was, or may be lower if it was lifted.
+  // Apart from a diversion, a container that no move names is left as it was, or may be lower if it
+  // was lifted.
   claim if succeeds {
-    every id, was in arrival.cargo {
+    every id, _ in arrival.cargo {
       moves.has(id)
-        or (result.departure.cargo.get(id) is some(now)
+        or (readdressed(arrival, listed.diversions, id) is some(was)
+          and result.departure.cargo.get(id) is some(now)
           and if result.lifted.has(id) { is_lowered(was, now) } else { now == was })
     }
   }
@@ -199,7 +226,9 @@ pub fn apply(arrival: Plan, listed: MoveList, port: Text? = none) -> PortCall {
 
   claim if succeeds {
     every id, now in result.departure.cargo {
-      if result.lifted.has(id) or arrival.cargo.get(id) != now { result.is_open(now.position) }
+      if result.lifted.has(id) or readdressed(arrival, listed.diversions, id) != now {
+        result.is_open(now.position)
+      }
     }
   }
 
@@ -211,12 +240,13 @@ pub fn apply(arrival: Plan, listed: MoveList, port: Text? = none) -> PortCall {
 
   remaining = calls_after(arrival.calls, port)
   work = with_discharge(listed.moves, arrival.cargo, port)
-  errors = move_errors(arrival.cargo, work, port)
+  errors = move_errors(arrival.cargo, work, port) + diversion_errors(arrival.cargo, listed, port)
   if not errors.is_empty() { fail BadMoves { errors } }
 
   goals = goals_of(arrival.cargo, work)
   lifted = lifted_by(work, access.obstacles(arrival, goals))
-  cargo = settle.settle(moved(arrival.cargo, work), unnamed(lifted, work))
+  settled = settle.settle(moved(arrival.cargo, work), unnamed(lifted, work))
+  cargo = diverted(settled, listed.diversions)
   departure = Plan.new(arrival.layout, cargo, listed.calls else remaining)
   overloads = weight.overloads(departure)
   if not overloads.is_empty() { fail Overweight { overloads } }
@@ -296,6 +326,34 @@ fn move_error(id: ContainerId, move: Move, aboard: Container?, port: Text? = non
     (:shift(to), some(was)) if to.is_long() != was.position.is_long() => :wrong_length(id, to)
     else => none
   }
+}
+
+fn diversion_errors(cargo: Cargo, listed: MoveList, port: Text?) -> List<MoveError> {
+  claim result.is_empty() == every id, new_port in listed.diversions {
+    diversion_error(new_port, cargo.get(id), listed.moves.get(id), port) is none
+  }
+
+  var errors = List<MoveError>()
+  for id, new_port in listed.diversions {
+    if diversion_error(new_port, cargo.get(id), listed.moves.get(id), port) is some(error) {
+      errors.push(:not_diverted(id, error))
+    }
+  }
+
+  errors
+}
+
+// Whether the ship will call at the new port is for `Plan.new` to say.
+fn diversion_error(
+  new_port: PortCode,
+  aboard: Container?,
+  move: Move?,
+  port: Text?,
+) -> DiversionError? {
+  was = aboard else return :not_aboard
+  if is_for(was, port) { return :due_here }
+  if move == :unload { return :unloaded }
+  if was.port == new_port { :same_port } else { none }
 }
 
 fn target(move: Move) -> Position? {
@@ -394,6 +452,17 @@ fn moved(arriving: Cargo, moves: Moves) -> Cargo {
   cargo
 }
 
+// Gives the diverted containers their new ports, and changes nothing else.
+fn diverted(take cargo: Cargo, diversions: Diversions) -> Cargo {
+  require every id, _ in diversions { cargo.has(id) }
+
+  claim every id: ContainerId { diversions.has(id) or result.get(id) == (old cargo).get(id) }
+  claim every id, port in diversions { result.get(id) == Container { ..(old cargo)[id], port } }
+
+  for id, port in diversions { cargo[id].port = port }
+  cargo
+}
+
 fn unloaded_by(moves: Moves, arriving: Cargo) -> Cargo {
   claim every id: ContainerId {
     result.get(id) == if moves.get(id) == :unload { arriving.get(id) } else { none }
@@ -414,6 +483,7 @@ pub MoveError is Shown {
       :already_aboard(id) => "{id} can't be loaded, since it's already aboard"
       :wrong_length(id, position) => "{id} is the wrong length for {position}"
       :due_here(id) => "{id} can't be shifted, since it's for this port"
+      :not_diverted(id, error) => "{id} can't be diverted, since {error.reason}"
     }
   }
 }

@@ -138,3 +138,63 @@ test "a call can't leave a long container on one short one" {
     faults: [:unsupported("L", _)],
   }
 }
+
+test "a diversion changes a port, or gives one, and is no work for the crane" {
+  done = on_voyage("SGSIN MYPKG", for_two_ports, moves_of(divert: "A MYPKG, D SGSIN"))
+  expect done.departure.cargo == cargo_of(
+    "A 01-01-H1 for MYPKG, B 01-01-H2 for MYPKG, C 01-01-D1 for MYPKG, D 03-01-D1 for SGSIN"
+  )
+  expect done.unloaded.is_empty() and done.lifted.is_empty() and done.opened.is_empty()
+}
+
+test "a diverted container can be shifted, or lifted and go back lower" {
+  listed = moves_of(shift: "C 05-04-D1", divert: "B LKCMB, C LKCMB")
+  done = on_voyage("SGSIN MYPKG LKCMB", for_two_ports, listed, "SGSIN")
+  expect done.departure.cargo == cargo_of("B 01-01-H1 for LKCMB, C 05-04-D1 for LKCMB, D 03-01-D1")
+  expect done.lifted["B"] == :blocking(:in_stack) and done.lifted["C"] == :shifted
+}
+
+test "diversions that don't match the arrival are all refused, along with such moves" {
+  listed = moves_of(unload: "C Y", load: "N 02-04-D1", divert: "X MYPKG, N MYPKG, B MYPKG, C SGSIN")
+  expect on_voyage("SGSIN MYPKG", for_two_ports, listed) fails BadMoves {
+    errors: [
+      :not_aboard("Y"),
+      :not_diverted("X", :not_aboard),
+      :not_diverted("N", :not_aboard),
+      :not_diverted("B", :same_port),
+      :not_diverted("C", :unloaded),
+    ],
+  }
+}
+
+test "a container for this port can't be diverted at the call, but can be before it" {
+  listed = moves_of(divert: "A MYPKG")
+  expect on_voyage(
+    each("SGSIN MYPKG", "SGSIN MYPKG SGSIN"),
+    for_two_ports,
+    listed,
+    "SGSIN",
+  ) fails BadMoves { errors: [:not_diverted("A", :due_here)] }
+
+  sold = on_voyage("SGSIN MYPKG", for_two_ports, listed).departure
+  expect apply(sold, moves_of(), "SGSIN").departure.cargo == sold.cargo
+}
+
+test "a diversion's port has to be among the departure's calls" {
+  expect on_voyage(
+    "SGSIN MYPKG",
+    for_two_ports,
+    moves_of(divert: "B SGSIN"),
+    "SGSIN",
+  ) fails Unsound { faults: [:no_call("B", "SGSIN")] }
+
+  again = on_voyage("SGSIN MYPKG SGSIN", for_two_ports, moves_of(divert: "B SGSIN"), "SGSIN")
+  expect again.departure.cargo["B"].port == "SGSIN"
+
+  expect on_voyage("", "A 02-04-D1", moves_of(divert: "A LKCMB")) fails Unsound {
+    faults: [:no_call("A", "LKCMB")],
+  }
+
+  first = on_voyage("", "A 02-04-D1", moves_of(divert: "A LKCMB", ports: "LKCMB"))
+  expect first.departure.cargo == cargo_of("A 02-04-D1 for LKCMB")
+}

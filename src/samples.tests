@@ -1,7 +1,7 @@
 // A small ship, for the tests of several modules.
 import ./layout { CoverId, CoverNumber, Layout, Stack }
 import ./plan { Calls, Cargo, Container, ContainerId, PortCode, Weight }
-import ./port_call { MoveList, Moves }
+import ./port_call { Diversions, MoveList, Moves }
 import ./position { Position, StackId, parse_position }
 
 // Bays 02 and 06 are alike. Rows 1 and 2 share cover 1, row 3 has cover 2, and row 4 has no hold.
@@ -44,10 +44,23 @@ pub fn cargo_of(list: Str) -> Cargo {
 }
 
 // `unload` is a list of ids, such as "A B". `load` and `shift` are lists for `cargo_of`.
-pub fn moves_of(unload: Str = "", load: Str = "", shift: Str = "", ports: Str? = none) -> MoveList {
+// `divert` is a list such as "A SGSIN, B MYPKG".
+pub fn moves_of(
+  unload: Str = "",
+  load: Str = "",
+  shift: Str = "",
+  divert: Str = "",
+  ports: Str? = none,
+) -> MoveList {
   var moves: Moves = Map()
   for id in unload.words() { moves[ContainerId.of(id) else panic("not an id")] = :unload }
   for id, container in cargo_of(load) { moves[id] = :load(container) }
   for id, container in cargo_of(shift) { moves[id] = :shift(container.position) }
-  MoveList { moves, calls: ports.map(list => calls_of(list)) }
+
+  var diversions: Diversions = Map()
+  for item in divert.split(',') {
+    if item.words().list() is [id, port] { diversions[ContainerId(id)] = PortCode(port) }
+  }
+
+  MoveList { moves, diversions, calls: ports.map(list => calls_of(list)) }
 }
