@@ -38,7 +38,14 @@ spec fn is_earliest(plan: Plan, upper: Container, port: PortCode) -> Bool {
   }
 }
 
-// On arrival, it blocked a container for this port which is still aboard on departure.
+// It arrived aboard, and departs for the port that it had then.
+spec fn keeps_its_port(arrival: Plan, departure: Plan, id: ContainerId) -> Bool {
+  arrival.cargo.get(id) is some(was)
+    and departure.cargo.get(id) is some(now)
+    and now.port == was.port
+}
+
+// On arrival, it blocked a container that was then for this port, and is still aboard on departure.
 spec fn blocked_already(arrival: Plan, departure: Plan, id: ContainerId, port: PortCode) -> Bool {
   arrival.cargo.get(id) is some(upper) and any lower_id, lower in arrival.cargo {
     is_blocking(arrival.layout, upper.position, lower.position)
@@ -57,7 +64,9 @@ pub fn find(arrival: Plan, departure: Plan) -> Map<ContainerId, Overstow> {
   }
 
   claim every id, overstow in result {
-    overstow.is_new == not blocked_already(arrival, departure, id, overstow.blocks)
+    overstow.is_new
+      == not (keeps_its_port(arrival, departure, id)
+        and blocked_already(arrival, departure, id, overstow.blocks))
   }
 
   var found = Map<ContainerId, Overstow>()
@@ -80,11 +89,14 @@ pub fn find(arrival: Plan, departure: Plan) -> Map<ContainerId, Overstow> {
     }
 
     invariant every each, overstow in found {
-      overstow.is_new == not blocked_already(arrival, departure, each, overstow.blocks)
+      overstow.is_new
+        == not (keeps_its_port(arrival, departure, each)
+          and blocked_already(arrival, departure, each, overstow.blocks))
     }
 
     port = overstowed_port(departure, now, container) else continue
     is_new = not (arrival.cargo.get(id) is some(was)
+      and was.port == container.port
       and before.blocked_by(arrival.layout, was.position).has(due_at(calls, port)))
     prove every other: PortCode? {
       (due_at(calls, other) == due_at(calls, port)) == (other == port)
@@ -96,8 +108,11 @@ pub fn find(arrival: Plan, departure: Plan) -> Map<ContainerId, Overstow> {
 
     prove is_new
       == not (arrival.cargo.get(id) is some(was)
+        and was.port == container.port
         and buries(arrival.layout, staying, calls, was.position, due_at(calls, port)))
-    prove is_new == not blocked_already(arrival, departure, id, port)
+    prove is_new
+      == not (keeps_its_port(arrival, departure, id)
+        and blocked_already(arrival, departure, id, port))
     found[id] = Overstow { blocks: port, is_new }
   }
 

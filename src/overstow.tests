@@ -45,6 +45,21 @@ test "one that only the new order of calls makes an overstow isn't new" {
   expect overstows(cargo, cargo, arrival_calls: "LKCMB MYPKG") == "B MYPKG"
 }
 
+test "one that's diverted is new, whether it's now due sooner or later" {
+  arriving = "A 02-01-D1 for SGSIN, B 02-01-D2{each("", " for MYPKG")}"
+  expect overstows(arriving, "A 02-01-D1 for SGSIN, B 02-01-D2 for LKCMB") == "B SGSIN new"
+}
+
+test "for one that isn't diverted, the mark goes by the ports on arrival" {
+  arriving = "A 02-01-D1 for MYPKG, B 02-01-D2 for LKCMB, C 02-01-D3"
+  expect overstows(arriving, "A 02-01-D1 for SGSIN, B 02-01-D2 for LKCMB, C 02-01-D3")
+    == "B SGSIN new, C SGSIN new"
+  expect overstows(arriving, "A 02-01-D1 for LKCMB, B 02-01-D2 for LKCMB, C 02-01-D3") == "C LKCMB"
+
+  // C blocked A for MYPKG, and A is still aboard, though it's now B that goes there.
+  expect overstows(arriving, "A 02-01-D1 for LKCMB, B 02-01-D2 for MYPKG, C 02-01-D3") == "C MYPKG"
+}
+
 test "with 255 calls, a container with no port is still due after the last" {
   calls = calls_of("SGSIN ".repeat(254) + "MYPKG")
   stowed = Plan.new(ship(), cargo_of("A 02-01-D1 for MYPKG, B 02-01-D2"), calls)
