@@ -17,12 +17,14 @@ pub fn format(arrival: Plan, call: PortCall) -> Text {
 
   opened: List<List<Text>> = lists.opened.map(cover => ["{cover}"])
   loaded = lists.loaded.map(id => row_with_port(id, departing[id], "to"))
+  diverted = lists.diverted.map(id => diverted_row(id, arrival.cargo[id], departing[id]))
   overstows = lists.overstows.map(id => overstow_row(id, departing[id], call.overstows[id]))
 
   section("Unloaded", unloaded)
     + section("Lifted off temporarily", lifted)
     + section("Covers opened", opened)
     + section("Loaded", loaded)
+    + (if diverted.is_empty() { "" } else { section("Diverted", diverted) })
     + (if call.departure.calls.is_empty() { "" } else { section("Overstows", overstows) })
     + "Aboard: {arrival.cargo.size} on arrival, {departing.size} on departure\n"
 }
@@ -38,12 +40,17 @@ fn row_with_port(id: ContainerId, container: Container, direction: Str) -> List<
   cells
 }
 
+fn diverted_row(id: ContainerId, was: Container, now: Container) -> List<Text> {
+  row(id, now, "at") + ["for {port_of(now)}", "was {port_of(was)}"]
+}
+
 fn overstow_row(id: ContainerId, container: Container, overstow: Overstow) -> List<Text> {
-  port: Str = container.port else "none"
-  var cells = row(id, container, "at") + ["for {port}", "blocks {overstow.blocks}"]
+  var cells = row(id, container, "at") + ["for {port_of(container)}", "blocks {overstow.blocks}"]
   if overstow.is_new { cells.push("new") }
   cells
 }
+
+fn port_of(container: Container) -> Str { container.port else "none" }
 
 fn explain(reason: LiftReason) -> Text {
   match reason {

@@ -5,10 +5,11 @@ fn lists(
   unload: Str = "",
   load: Str = "",
   shift: Str = "",
+  divert: Str = "",
   calls: Str = "",
 ) -> Text {
   arrival = Plan.new(ship(), cargo_of(arriving), calls_of(calls))
-  format(arrival, port_call.apply(arrival, moves_of(unload, load, shift)))
+  format(arrival, port_call.apply(arrival, moves_of(unload, load, shift, divert)))
 }
 
 // Neither their order here nor their ids give the order of a list.
@@ -96,6 +97,25 @@ test "a port is the last column of what's unloaded or loaded, and of nothing els
       N  long  10 kg  to 06-01-D1  for SGSIN
     Overstows: 0
     Aboard: 3 on arrival, 3 on departure
+
+    """
+}
+
+test "what's diverted is listed by where it departs, with both of its ports" {
+  arriving = "A 02-01-H1 for SGSIN, B 01-04-D1 10, C 06-04-D1 for MYPKG, D 05-01-D1 for SGSIN"
+  divert = "A MYPKG, B SGSIN, C SGSIN"
+  expect lists(arriving, shift: "B 07-01-D1", divert: divert, calls: "SGSIN MYPKG") == """
+    Unloaded: 0
+    Lifted off temporarily: 1
+      B  short  10 kg  from 01-04-D1  back to 07-01-D1  shifted
+    Covers opened: 0
+    Loaded: 0
+    Diverted: 3
+      A  long    1 kg  at 02-01-H1  for MYPKG  was SGSIN
+      B  short  10 kg  at 07-01-D1  for SGSIN  was none
+      C  long    1 kg  at 06-04-D1  for SGSIN  was MYPKG
+    Overstows: 0
+    Aboard: 4 on arrival, 4 on departure
 
     """
 }

@@ -9,6 +9,7 @@ pub data WorkLists {
   lifted: List<ContainerId>,
   opened: List<CoverId>,
   loaded: List<ContainerId>,
+  diverted: List<ContainerId>,
   overstows: List<ContainerId>,
 }
 
@@ -26,22 +27,33 @@ pub fn of(arrival: Plan, call: PortCall) -> WorkLists {
     result.loaded.has(id) == (call.departure.cargo.has(id) and not arrival.cargo.has(id))
   }
 
+  claim every id: ContainerId {
+    result.diverted.has(id)
+      == (arrival.cargo.get(id) is some(was)
+        and call.departure.cargo.get(id) is some(now)
+        and now.port != was.port)
+  }
+
   claim has_no_repeats(result.unloaded) and has_no_repeats(result.lifted)
   claim has_no_repeats(result.opened) and has_no_repeats(result.loaded)
-  claim has_no_repeats(result.overstows)
+  claim has_no_repeats(result.diverted) and has_no_repeats(result.overstows)
 
   // Whoever works down a list never finds a later container of it in the way, or needs one as
   // support.
   claim is_top_down(result.unloaded, arrival.cargo) and is_top_down(result.lifted, arrival.cargo)
   claim is_bottom_up(result.loaded, call.departure.cargo)
+  claim is_top_down(result.diverted, call.departure.cargo)
   claim is_top_down(result.overstows, call.departure.cargo)
 
   departing = call.departure.cargo
+  diverted =
+    departing.filter((id, now) => arrival.cargo.get(id) is some(was) and was.port != now.port)
   WorkLists {
     unloaded: top_down(call.unloaded.keys(), arrival.cargo),
     lifted: top_down(call.lifted.keys(), arrival.cargo),
     opened: call.opened.keys().sorted_by(cover => (cover.bay, cover.number)),
     loaded: bottom_up(departing.keys().filter(id => not arrival.cargo.has(id)), departing),
+    diverted: top_down(diverted.keys(), departing),
     overstows: top_down(call.overstows.keys(), departing),
   }
 }
