@@ -40,7 +40,7 @@ pub fn read_position(word: Str) -> Position {
   parse_position(word) else fail expected("a position such as 05-03-H1 or 06-03-D2", word)
 }
 
-fn read_port(word: Str) -> PortCode {
+pub fn read_port(word: Str) -> PortCode {
   PortCode.of(word) else fail expected("a port of five capital letters or digits", word)
 }
 

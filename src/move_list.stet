@@ -1,15 +1,21 @@
 // Reads a port's list of moves.
 import ./lines { Mistake }
-import ./port_call { Move, MoveList }
+import ./plan { ContainerId }
+import ./port_call { Diversions, Move, MoveList }
 
 const line_forms = "expected `unload ID`, `load ID LENGTH KG POSITION [for PORT]`,"
-  + " `shift ID POSITION` or `ports PORT...`"
+  + " `shift ID POSITION`, `divert ID PORT` or `ports PORT...`"
 
 pub fn parse(file: [u8]) -> MoveList {
   var listed = MoveList { moves: Map() }
   lines.each_line(file, words => {
     if words is ["ports", ..] {
       listed.calls = lines.read_calls(words[1..], listed.calls)
+      return
+    }
+
+    if words is ["divert", id, port] {
+      add_diversion(edit listed.diversions, lines.read_id(id), port)
       return
     }
 
@@ -20,6 +26,13 @@ pub fn parse(file: [u8]) -> MoveList {
   })
 
   listed
+}
+
+fn add_diversion(edit diversions: Diversions, id: ContainerId, port: Str) {
+  if diversions.has(id) { fail Mistake { message: "{id} already has a diversion" } }
+  diversions[id] = lines.read_port(port) catch mistake {
+    fail Mistake { message: "{id} can't be diverted: {mistake.message}" }
+  }
 }
 
 fn read_move(words: [Str]) -> Move {

@@ -1,5 +1,5 @@
 import ./plan { Container }
-import ./samples { at, calls_of, cargo_of }
+import ./samples { at, calls_of, cargo_of, moves_of }
 
 fn mistakes(text: Str) -> List<Text> {
   _ = parse(text) catch bad {
@@ -35,6 +35,21 @@ test "no other move can give a container a port" {
 test "a container has one move at most" {
   second = each("unload A", "load A long 9 02-01-H1", "shift A 02-01-H1")
   expect mistakes("unload A\n{second}") == ["2: A already has a move"]
+}
+
+test "a container may have one diversion, as well as a move" {
+  text = each("divert A MYPKG\nshift A 02-01-H1", "shift A 02-01-H1\ndivert A MYPKG")
+  expect parse(text) == moves_of(shift: "A 02-01-H1", divert: "A MYPKG")
+  expect mistakes("{text}\ndivert A {each("MYPKG", "SGSIN")}") == ["3: A already has a diversion"]
+}
+
+test "a diversion needs an id and a port" {
+  expect mistakes("divert A\ndivert A for MYPKG\ndivert a MYPKG\ndivert A none") == [
+    "1: {line_forms}",
+    "2: {line_forms}",
+    "3: expected an id of 1 to 11 capital letters and digits, but found \"a\"",
+    "4: A can't be diverted: expected a port of five capital letters or digits, but found \"none\"",
+  ]
 }
 
 test "every bad line is reported" {
