@@ -8,7 +8,7 @@ import ./overstow { Overstow }
 import ./plan { Calls, Cargo, Container, ContainerId, Plan, PortCode, Unsound }
 import ./plan_file
 import ./plan_text
-import ./port_call { BadMoves, LiftReason, MoveList, Moves, Overweight, WrongPort }
+import ./port_call { BadMoves, Diversions, LiftReason, MoveList, Moves, Overweight, WrongPort }
 import ./position { Level, Position, Span, StackId, Tier }
 import ./report
 
@@ -109,14 +109,21 @@ fn Crane.buried_by(self, id: ContainerId) -> List<ContainerId> {
 }
 
 // Follows the voyage for each container, until it leaves or one that it blocks has to.
-fn Crane.overstows(self, arrived: Crane, calls: Calls) -> Map<ContainerId, Overstow> {
+fn Crane.overstows(
+  self,
+  arrived: Crane,
+  calls: Calls,
+  diversions: Diversions,
+) -> Map<ContainerId, Overstow> {
   var found = Map<ContainerId, Overstow>()
   for id, container in @aboard {
     for port in calls {
       if container.port == port { break }
       if @buried_by(id).any(other => @aboard[other].port == port) {
-        is_old = arrived.buried_by(id).any(other => @aboard.get(other)?.port == port)
-        found[id] = Overstow { blocks: port, is_new: not is_old }
+        is_old = arrived.buried_by(id)
+          .any(other => { @aboard.has(other) and arrived.aboard[other].port == port })
+
+        found[id] = Overstow { blocks: port, is_new: diversions.has(id) or not is_old }
         break
       }
     }
@@ -129,6 +136,7 @@ data Call {
   ship: ModelShip,
   arriving: Cargo,
   moves: Moves,
+  diversions: Diversions = Map(),
   calls: Calls = [],
   new_calls: Calls? = none,
   port: Text? = none,
@@ -155,6 +163,11 @@ fn by_crane(call: Call) -> Outcome {
         return :bad_moves
       }
     }
+  }
+
+  for id, port in call.diversions {
+    was = arriving.get(id) else return :bad_moves
+    if was.port == port or moves.get(id) == :unload { return :bad_moves }
   }
 
   if call.new_calls is some(given) { calls = given }
@@ -201,12 +214,15 @@ fn by_crane(call: Call) -> Outcome {
   }
 
   if not waiting.all(id => crane.aboard.has(id)) { return :unsound }
+
+  // The paperwork is done once the crane has finished.
+  for id, port in call.diversions { crane.aboard[id].port = port }
   if crane.aboard.any((_, each) => each.port is some(port) and not calls.has(port)) {
     return :unsound
   }
 
   if crane.is_overweight() { return :overweight }
-  overstows = crane.overstows(Crane { ship, aboard: arriving }, calls)
+  overstows = crane.overstows(Crane { ship, aboard: arriving }, calls, call.diversions)
   :worked(Worked {
     departure: crane.aboard,
     unloaded,
@@ -223,7 +239,7 @@ fn by_program(call: Call) -> Outcome {
     return match e {
       WrongPort(_) => :wrong_port
       BadMoves(bad) => {
-        if not bad.errors.all(error => error is :due_here(_)) {
+        if not bad.errors.all(error => error is :due_here(_) | :not_diverted(_, _)) {
           panic("each generated move matches the cargo")
         }
 
@@ -268,7 +284,9 @@ fn Crane.any_vacancy(self, span: Span, edit rng: Rng) -> Position? {
   none
 }
 
-fn any_call(seed: Int, has_ports: Bool) -> Call {
+type Kind = plain | with_ports | with_diversions
+
+fn any_call(seed: Int, kind: Kind) -> Call {
   var rng = random.new(seed), moves: Moves = Map()
   var crane = Crane { ship: any_ship(edit rng) }
   for number in 0..rng.below(200) {
@@ -302,7 +320,8 @@ fn any_call(seed: Int, has_ports: Bool) -> Call {
   }
 
   var call = Call { ship: crane.ship, arriving: crane.aboard, moves }
-  if has_ports { call.add_ports(edit rng) }
+  if kind != :plain { call.add_ports(edit rng) }
+  if kind == :with_diversions { call.add_diversions(edit rng) }
   call
 }
 
@@ -333,12 +352,31 @@ fn Call.add_ports(edit self, edit rng: Rng) {
   }
 }
 
+// Most can be made. The rest name any container and any port.
+fn Call.add_diversions(edit self, edit rng: Rng) {
+  to_come = @new_calls else @calls
+  for id, container in @arriving {
+    port = rng.choice(to_come) else break
+    is_leaving = @moves.get(id) == :unload or (@port is not none and container.port == @port)
+    is_chosen = @moves.has(id) or rng.below(3) == 0  // Shifts are few, so each is tried.
+    if is_chosen and not is_leaving and container.port != port { @diversions[id] = port }
+  }
+
+  if rng.below(5) == 0 and rng.choice(@arriving.keys() + @moves.keys()) is some(id) {
+    @diversions[id] = ports[rng.below(ports.size)]
+  }
+}
+
 fn Call.arrival(self) -> Plan {
   Plan.new(plan_text.parse(@ship.as_text()).layout, @arriving, @calls)
 }
 
 fn Call.apply_to(self, arrival: Plan) -> port_call.PortCall {
-  port_call.apply(arrival, MoveList { moves: @moves, calls: @new_calls }, @port)
+  port_call.apply(
+    arrival,
+    MoveList { moves: @moves, diversions: @diversions, calls: @new_calls },
+    @port,
+  )
 }
 
 // Says whether a move takes a container out of a hold stack that has no deck stack above it, though
@@ -358,9 +396,9 @@ const call_count = 5000
 
 test "a port call does what the crane does, and refuses what it can't do" {
   set_time_limit(120s)
-  has_ports = each(false, true)
+  kind = each(Kind.all)
   for seed in 0..call_count {
-    call = any_call(seed, has_ports)
+    call = any_call(seed, kind)
     expected = by_crane(call)
     expect by_program(call) == expected
 
@@ -400,7 +438,7 @@ fn port_words(container: Container) -> Text {
 }
 
 // The lines that should be printed, with one space between words.
-fn Worked.lines(self, arriving: Cargo) -> List<Text> {
+fn Worked.lines(self, arriving: Cargo, diversions: Diversions) -> List<Text> {
   coming_off = walk(arriving, is_upward: false)
   var lines: List<Text> = ["Unloaded: {@unloaded.size}"]
   for id in coming_off {
@@ -427,6 +465,13 @@ fn Worked.lines(self, arriving: Cargo) -> List<Text> {
   loaded = walk(@departure, is_upward: true).filter(id => not arriving.has(id))
   lines.push("Loaded: {loaded.size}")
   lines += loaded.map(id => describe(id, @departure[id], "to") + port_words(@departure[id]))
+  if not diversions.is_empty() { lines.push("Diverted: {diversions.size}") }
+  for id in walk(@departure, is_upward: false) {
+    port = diversions.get(id) else continue
+    was: Str = arriving[id].port else "none"
+    lines.push("{describe(id, @departure[id], "at")} for {port} was {was}")
+  }
+
   if not @calls.is_empty() { lines.push("Overstows: {@overstows.size}") }
   for id in walk(@departure, is_upward: false) {
     overstow = @overstows.get(id) else continue
@@ -441,22 +486,23 @@ fn Worked.lines(self, arriving: Cargo) -> List<Text> {
 
 test "the printed lists say what the crane did, word for word" {
   set_time_limit(120s)
-  has_ports = each(false, true)
+  kind = each(Kind.all)
   for seed in 0..call_count {
-    call = any_call(seed, has_ports)
+    call = any_call(seed, kind)
     :worked(worked) = by_crane(call) else continue
     arrival = call.arrival()
     printed = report.format(arrival, call.apply_to(arrival))
     expect not printed.contains(" \n")
-    expect printed.lines().map(line => line.words().list().join(" ")) == worked.lines(call.arriving)
+    expect printed.lines().map(line => line.words().list().join(" "))
+      == worked.lines(call.arriving, call.diversions)
   }
 }
 
 test "each departure reads back the same, from its file and from its text" {
   set_time_limit(120s)
-  has_ports = each(false, true)
+  kind = each(Kind.all)
   for seed in 0..call_count {
-    call = any_call(seed, has_ports)
+    call = any_call(seed, kind)
     departure = (call.apply_to(call.arrival()) catch _ { continue }).departure
 
     expect plan_file.decode(plan_file.encode(departure)) == departure
@@ -490,7 +536,7 @@ test "the random calls often meet each case" {
   set_time_limit(120s)
   var counts = Map<Case, Int>()
   for seed in 0..call_count {
-    for case in cases_in(any_call(seed, has_ports: false)) { counts.increment(case) }
+    for case in cases_in(any_call(seed, :plain)) { counts.increment(case) }
   }
 
   expect counts[:unsound] > 500 and counts[:lift] > 500
@@ -530,8 +576,45 @@ test "the random calls with ports often meet each case" {
   set_time_limit(120s)
   var counts = Map<PortCase, Int>()
   for seed in 0..call_count {
-    for case in port_cases_in(any_call(seed, has_ports: true)) { counts.increment(case) }
+    for case in port_cases_in(any_call(seed, :with_ports)) { counts.increment(case) }
   }
 
   for case in PortCase.all { expect counts[case] > 100 }
+}
+
+type DiversionCase =
+  | refused
+  | had_no_port
+  | left_in_place
+  | lowered
+  | shifted
+  | overstowing
+  | overstowed
+
+fn diversion_cases_in(call: Call) -> List<DiversionCase> {
+  :worked(worked) = by_crane(call) else {
+    return if by_crane(Call { ..call, diversions: Map() }) is :worked(_) { [:refused] } else { [] }
+  }
+
+  departed = Crane { ship: call.ship, aboard: worked.departure }
+  DiversionCase.all.filter(case => call.diversions.any((id, _) => match case {
+    :refused => false
+    :had_no_port => call.arriving[id].port is none
+    :left_in_place => not worked.lifted.has(id)
+    :lowered =>
+      not call.moves.has(id) and worked.departure[id].position != call.arriving[id].position
+    :shifted => call.moves.has(id)
+    :overstowing => worked.overstows.has(id)
+    :overstowed => worked.overstows.any((upper, _) => departed.buried_by(upper).has(id))
+  }))
+}
+
+test "the random calls with diversions often meet each case" {
+  set_time_limit(120s)
+  var counts = Map<DiversionCase, Int>()
+  for seed in 0..call_count {
+    for case in diversion_cases_in(any_call(seed, :with_diversions)) { counts.increment(case) }
+  }
+
+  for case in DiversionCase.all { expect counts[case] > 100 }
 }
