@@ -51,3 +51,24 @@ code=0
 "$PROGRAM" apply arrival.stow rerouted --port P0001 2> errors || code=$?
 [ "$code" = 1 ]
 [ "$(grep -c "isn't among the calls" errors)" = $((253 * 1024)) ]
+
+# Diverting them all to that port lets the calls go. It adds no crane work, and ends the overstows.
+awk '$1 == "container" && $7 != "P0001" && $7 != "P0255" { print "divert", $2, "P0255" }' \
+  arrival.txt >> rerouted
+"$PROGRAM" apply arrival.stow rerouted --port P0001 --out departure.stow > lists
+grep -v '^ ' lists > totals
+diff - totals <<'END'
+Unloaded: 1024
+Lifted off temporarily: 260096
+Covers opened: 1
+Loaded: 0
+Diverted: 259072
+Overstows: 0
+Aboard: 277503 on arrival, 276479 on departure
+END
+
+# Each is listed with the port that it had, and is saved with its new one.
+grep -v P0255 staying > diverted
+awk '$9 == "was" { print $1, $10 }' lists | sort | cmp diverted -
+"$PROGRAM" show departure.stow > departure.txt
+[ "$(grep -c 'for P0255$' departure.txt)" = 276479 ]
