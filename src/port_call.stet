@@ -267,6 +267,20 @@ pub fn apply(arrival: Plan, listed: MoveList, port: Text? = none) -> PortCall {
   }
 }
 
+// Whatever is diverted, the same moves lift the same containers and open the same covers.
+pub proof fn diversions_cause_no_work(arrival: Plan, one: MoveList, other: MoveList, port: Text?) {
+  require identical(one.moves, other.moves)
+  require apply(arrival, one, port) succeeds, apply(arrival, other, port) succeeds
+
+  claim every id: ContainerId {
+    apply(arrival, one, port).lifted.has(id) == apply(arrival, other, port).lifted.has(id)
+  }
+
+  claim every cover: CoverId {
+    apply(arrival, one, port).opened.has(cover) == apply(arrival, other, port).opened.has(cover)
+  }
+}
+
 fn calls_after(calls: Calls, port: Text?) -> Calls {
   named = port else return calls
   if calls.first() != named { fail WrongPort { named, due: calls.first() } }
