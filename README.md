@@ -41,11 +41,13 @@ long one or two short ones.
 
 ## Moves
 Each line is one move, and `#` starts a comment. Their order doesn't matter, and a container can
-have only one. An id is up to 11 capital letters and digits, and weights are in kilograms.
+have only one, apart from a [diversion](#diversions). An id is up to 11 capital letters and digits,
+and weights are in kilograms.
 
     unload ID
     load ID short|long KG POSITION [for PORT]
     shift ID POSITION
+    divert ID PORT
 
 A position is where the container stands on departure. One that's lifted to reach others goes back
 into its own stack, as low as it can and never higher than it was. If it then has no support, as
@@ -67,8 +69,8 @@ them. It's due at the first call there, and one with no port is due after every 
     out/stow apply arrival.stow moves.txt --port SGSIN --out departure.stow
 
 This makes the plan's first call, and any other port is refused. Each container for that port is
-unloaded as if it had an `unload` line, and can't be shifted. The departure has the remaining calls.
-Without `--port`, nothing is unloaded by itself and the calls stay, as for a late load.
+unloaded as if it had an `unload` line, and can't be shifted or diverted. The departure has the
+remaining calls. Without `--port`, nothing is unloaded by itself and the calls stay, as for a late load.
 
 Either way, the moves may have one `ports` line, which gives the departure's calls instead. They're
 refused if a departing container's port isn't among the departure's calls.
@@ -82,8 +84,25 @@ one more list, in the order of the unloaded one:
 
 A container blocks those that are lower in its stack and share an end with it, and those below the
 cover that its stack stands on. It's listed if one of them is due earlier than itself, with the port
-of the earliest. It's `new` unless, on arrival, it blocked a container for that port which is still
-aboard. An overstow is never a reason to refuse the moves.
+of the earliest. One that's diverted is always `new`. Any other is `new` unless, on arrival, it blocked
+a container that was then for that port, and is still aboard. An overstow is never a reason to refuse
+the moves.
+
+## Diversions
+`divert ID PORT` gives a container that arrived aboard a new port, or its first, with or without
+`--port`. It's only paperwork, so nothing is lifted and no cover is opened for it. The container may
+also have a `shift` line, and is lifted like any other if it's in the way.
+
+The moves are refused if it didn't arrive aboard, is already for PORT, is to be unloaded or is
+diverted twice, or if PORT isn't among the departure's calls. To keep a container aboard past the port
+that it's for, divert it in a run without `--port`, and then make the call.
+
+If anything is diverted, a list of it follows the loaded one, with positions on departure. The
+overstows go by the new ports.
+
+    Diverted: 2
+      B3  short   7000 kg  at 03-02-D1  for MYPKG  was none
+      C1  long   11000 kg  at 02-03-D1  for MYPKG  was LKCMB
 
 ## What's proved
 In every plan that's accepted, on arrival or departure:
@@ -97,7 +116,12 @@ For every list of moves that's accepted:
   Nothing else appears but the loads.
 - That port is the plan's first call. The departure's calls are those that the moves give, or else
   the arrival's, less the one that was made.
-- Loads and shifts end up where they were sent. No container changes its weight, length or port.
+- Loads and shifts end up where they were sent. No container changes its weight or length.
+- A container's port changes exactly if it's diverted. Each diverted one arrived aboard, and departs
+  for the port that it was given.
+- A diversion never causes a lift or opens a cover: two accepted lists with the same unloads, loads
+  and shifts lift the same containers and open the same covers, whatever they divert. Below, a move
+  is one of those three.
 - The lifted containers are exactly those that are shifted, and those that stay aboard but are in or
   above a position to be reached, or on the cover over it. So the deck above a worked hold stack is
   cleared, and nothing is lifted with another left on top.
@@ -112,11 +136,12 @@ For every list of moves that's accepted:
 
 In the lists, up to the point where they're put into words:
 - Each container that's unloaded, lifted, loaded or an overstow, and each cover that's opened, is in
-  its list exactly once, and nothing else is.
-- Containers go bay by bay. What comes off, and the overstows, have the deck before the hold and each
-  stack from the top. What's loaded has the hold before the deck and each stack from the bottom.
-  That's within each list, and says nothing of how the lists interleave, or of the order in which
-  lifted containers go back.
+  its list exactly once, and nothing else is. The same goes for the diverted list, and the containers
+  whose port has changed.
+- Containers go bay by bay. What comes off, what's diverted and the overstows have the deck before the
+  hold and each stack from the top. What's loaded has the hold before the deck and each stack from the
+  bottom. That's within each list, and says nothing of how the lists interleave, or of the order in
+  which lifted containers go back.
 
 In the commands:
 - `apply` saves nothing but the plan of an accepted list, and only at `--out`.
@@ -129,16 +154,16 @@ In the commands:
 ports.
 
 **Only tested:**
-- That workable moves are accepted, that lifted containers go as low as they can, and the text of the
-  lists: that each entry is printed in its turn, with the right weight, positions, reason and ports.
-  These are compared with a model of a crane, in 5,000 port calls on small random ships, each made with
-  and without ports. Their stacks differ in height and limit, and a row may lack its hold stack or its
-  deck stack.
+- That workable moves and diversions are accepted, that lifted containers go as low as they can, and
+  the text of the lists: that each entry is printed in its turn, with the right weight, positions,
+  reason and ports. These are compared with a model of a crane, in 5,000 port calls on small random
+  ships, each made without ports, with them, and with diversions too. Their stacks differ in height and
+  limit, and a row may lack its hold stack or its deck stack.
 - That a plan with no calls is saved in the same bytes as before there were ports.
 - The order of covers, of rows within a bay, and of the two ends of a tier.
-- That the files are read as they're meant, and that a damaged binary plan is refused. The proofs
-  start from the plan and the moves that were read. A text file has no checksum, so one that has lost
-  some lines may still be accepted.
+- That the files are read as they're meant, and that a damaged binary plan or a container's second
+  `divert` line is refused. The proofs start from the plan and the moves that were read. A text file
+  has no checksum, so one that has lost some lines may still be accepted.
 - That nothing is printed into a file that the command reads or saves.
 - What `show` prints, the messages of a refusal, and the exit codes.
 - That a crash leaves the earlier file or the whole new plan.
