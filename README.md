@@ -110,21 +110,21 @@ In every plan that's accepted, on arrival or departure:
 - Each container is in a position that the ship has, no two share one, and each has support.
 - Each container's port, if it has one, is among the plan's calls.
 
-For every list of moves that's accepted:
+For every list of moves that's accepted, where a *move* is an unload, a load or a shift, including
+the unloads that `--port` makes by itself:
 - Each arriving container is in the departure plan or the unloaded list, and never both. Those that are
   unloaded are exactly those that were asked for, and all that arrived for the port of `--port`.
   Nothing else appears but the loads.
-- That port is the plan's first call. The departure's calls are those that the moves give, or else
-  the arrival's, less the one that was made.
+- The port of `--port` is the plan's first call. The departure's calls are those that the moves give,
+  or else the arrival's, less the one that was made.
 - Loads and shifts end up where they were sent. No container changes its weight or length.
 - A container's port changes exactly if it's diverted. Each diverted one arrived aboard, and departs
   for the port that it was given.
-- A diversion never causes a lift or opens a cover: two accepted lists with the same unloads, loads
-  and shifts lift the same containers and open the same covers, whatever they divert. Below, a move
-  is one of those three.
-- The lifted containers are exactly those that are shifted, and those that stay aboard but are in or
-  above a position to be reached, or on the cover over it. So the deck above a worked hold stack is
-  cleared, and nothing is lifted with another left on top.
+- A diversion never causes a lift or opens a cover: the same moves lift the same containers and open
+  the same covers, whatever is diverted.
+- The lifted containers are exactly those that are shifted, and those that stay aboard but are in the
+  way: in or above a position that a move empties or fills, or on the cover over it. So the deck above
+  a worked hold stack is cleared, and nothing is lifted with another left on top.
 - The reason for each lift is true. Where several are, it's a shift first, and then a cover.
 - The covers opened are exactly those that a move takes a container from below, or sends one below.
   None is opened with a container on it, and no container passes through one that's shut.
@@ -135,13 +135,11 @@ For every list of moves that's accepted:
   the earliest that it blocks, and is marked `new` exactly as described above.
 
 In the lists, up to the point where they're put into words:
-- Each container that's unloaded, lifted, loaded or an overstow, and each cover that's opened, is in
-  its list exactly once, and nothing else is. The same goes for the diverted list, and the containers
-  whose port has changed.
-- Containers go bay by bay. What comes off, what's diverted and the overstows have the deck before the
-  hold and each stack from the top. What's loaded has the hold before the deck and each stack from the
-  bottom. That's within each list, and says nothing of how the lists interleave, or of the order in
-  which lifted containers go back.
+- Each container that's unloaded, lifted, loaded, diverted or an overstow, and each cover that's
+  opened, is in its list exactly once, and nothing else is.
+- Each list of containers goes bay by bay. The loaded list has a bay's hold before its deck, and each
+  stack from the bottom. The others have the deck first, and each stack from the top. This says
+  nothing of how the lists interleave, or of the order in which lifted containers go back.
 
 In the commands:
 - `apply` saves nothing but the plan of an accepted list, and only at `--out`.
@@ -150,20 +148,21 @@ In the commands:
 - `apply` and `pack` save only after the system has said that `--out` is none of their inputs.
   Another program could still swap the files in between.
 
-**Checked on every run:** the bytes to be saved read back as the same plan, with the same calls and
-ports.
+**Checked before every save:** the bytes to be saved read back as the same plan, with the same calls
+and ports.
 
 **Only tested:**
-- That workable moves and diversions are accepted, that lifted containers go as low as they can, and
-  the text of the lists: that each entry is printed in its turn, with the right weight, positions,
-  reason and ports. These are compared with a model of a crane, in 5,000 port calls on small random
-  ships, each made without ports, with them, and with diversions too. Their stacks differ in height and
-  limit, and a row may lack its hold stack or its deck stack.
+- That workable moves and diversions are accepted, and that lifted containers go as low as they can.
+- The text of the lists: that each entry is printed in its turn, with the right weight, positions,
+  reason, ports and `new` mark. This and the point above are compared with a model of a crane, in 5,000
+  port calls on small random ships, each made without ports, with them, and with diversions too.
 - That a plan with no calls is saved in the same bytes as before there were ports.
 - The order of covers, of rows within a bay, and of the two ends of a tier.
-- That the files are read as they're meant, and that a damaged binary plan or a container's second
-  `divert` line is refused. The proofs start from the plan and the moves that were read. A text file
-  has no checksum, so one that has lost some lines may still be accepted.
-- That nothing is printed into a file that the command reads or saves.
+- That the command line and the files are read as they're meant, and that a damaged binary plan or a
+  container's second move or `divert` line is refused. The proofs start from what was read. A text
+  file has no checksum, so one that has lost some lines may still be accepted.
+- That `apply` and `show` don't start if their standard output is a file that they read or save.
+  Standard error has no such check, so a message that's sent into a plan, as by `2>> arrival.stow`,
+  damages it (see [REVIEWS.md](REVIEWS.md)).
 - What `show` prints, the messages of a refusal, and the exit codes.
 - That a crash leaves the earlier file or the whole new plan.
