@@ -65,6 +65,16 @@ for name in /dev/stdout out; do
   [ ! -s out ]
 done
 
+# Neither a message nor the refusal to start is added to the plan.
+code=0
+"$PROGRAM" apply arrival.stow "$example/moves.txt" > out 2>> arrival.stow || code=$?
+cmp original.stow arrival.stow
+[ "$code" = 2 ]
+code=0
+"$PROGRAM" apply arrival.stow "$example/moves.txt" >> arrival.stow 2>&1 || code=$?
+cmp original.stow arrival.stow
+[ "$code" = 2 ]
+
 expect_exit 2 "$PROGRAM" show missing
 expect_text err 'no such file or folder'
 
