@@ -21,6 +21,8 @@
 9. The overstows list has every departing container that blocks one due earlier, and no other.
 10. A diversion never causes a lift or opens a cover.
 11. A container's port changes only by its own `divert` line, and every change is listed.
+12. Apart from the limits that README.md gives, no command prints into a file that it reads or saves,
+    on either output.
 
 ## Other rules
 - All containers are one tier high, and every bay has two short positions.
@@ -55,8 +57,6 @@
   in which containers overlap or lack support, a container's port isn't among the calls, or the ship
   has no stacks.
 - `--out` replaces an existing file, unless it's one of the command's inputs.
-- `apply` and `show` don't start if their standard output is a file that they read or save, or the
-  pipe that `--out` names. The exit code is 2. A terminal or /dev/null may be both.
 - A refusal lists all the mistakes of the first kind that it finds: bad lines (such as a second
   `divert` of a container), then a `--port` that isn't due, then moves and diversions that don't match
   the cargo (such as a shift of a container for this port, or a diversion of one that's unloaded),

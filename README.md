@@ -31,6 +31,18 @@ If any move is refused, nothing is written, so an earlier file at `--out` is sti
 The exit code is 1 for a refused plan or list of moves, 2 for a wrong command line or a file that
 can't be read, and 3 for output that can't be written.
 
+## Redirecting the output
+No command prints into a file that it reads or saves, by any name, or into the pipe that `--out`
+names. If standard output is one, `apply` and `show` say so and exit with 2, and `pack` prints nothing
+there anyway. If standard error is one, every command exits with 2 and writes nothing anywhere, not
+even a message. A terminal or /dev/null is always allowed.
+
+These can't be guarded:
+- Another program that writes to the file, as in `| tee departure.stow`.
+- A file that's emptied by `>` or `2>`, which the shell does before the command starts.
+- A wrong command line or `--help`, whose text is printed before the files are known.
+- A file that the system fails to look up, whose error still goes to standard error.
+
 ## Positions
 `06-03-D2` is bay 06, row 03, and the second tier on deck. `H` is the hold, and tiers count up from 1.
 Bays are numbered 02, 06, 10 and so on. A long container in bay 06 takes up both of the bay's short
@@ -147,6 +159,8 @@ In the commands:
   until the plan is saved.
 - `apply` and `pack` save only after the system has said that `--out` is none of their inputs.
   Another program could still swap the files in between.
+- Each file that's read or saved has first passed the check of standard error, and no message follows
+  a check that didn't pass.
 
 **Checked before every save:** the bytes to be saved read back as the same plan, with the same calls
 and ports.
@@ -161,8 +175,7 @@ and ports.
 - That the command line and the files are read as they're meant, and that a damaged binary plan or a
   container's second move or `divert` line is refused. The proofs start from what was read. A text
   file has no checksum, so one that has lost some lines may still be accepted.
-- That `apply` and `show` don't start if their standard output is a file that they read or save.
-  Standard error has no such check, so a message that's sent into a plan, as by `2>> arrival.stow`,
-  damages it (see [REVIEWS.md](REVIEWS.md)).
+- That `apply` and `show` don't start if their standard output is a file that they read or save, and
+  that the check of standard error knows such a file by any name.
 - What `show` prints, the messages of a refusal, and the exit codes.
 - That a crash leaves the earlier file or the whole new plan.

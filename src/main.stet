@@ -42,14 +42,40 @@ data Failure { outcome: Outcome, messages: List<Text> }
 // No command writes in any other way.
 claim never uses files except [files.read, save]
 
+// No file is read or saved unless it was found not to be standard error. If one is, nothing is
+// said.
+claim before io.read(path, _) { is_standard_error(path) returned false }
+claim before io.save(path, _, _) { is_standard_error(path) returned false }
+claim before warn(_) { not is_standard_error returned true }
+claim never uses Log except [warn, cli.report]
+
 fn main() -> u8 {
   command = cli.read<Command>("stow") catch e { return cli.report(e) }
+
+  // This comes first, and has no message, since any message would damage that file.
+  if names_standard_error(command) { return Outcome.not_started.exit_code }
+
   run(command) catch failure {
     for message in failure.messages { warn(message) }
     return failure.outcome.exit_code
   }
 
   0
+}
+
+fn names_standard_error(command: Command) -> Bool {
+  match command {
+    :apply(arrival, moves, options) => is_standard_error(arrival.path())
+      or is_standard_error(moves.path())
+      or (options.out is some(out) and is_standard_error(out.path()))
+    :show(file) => is_standard_error(file.path())
+    :pack(text, options) => is_standard_error(text.path()) or is_standard_error(options.out.path())
+  }
+}
+
+// A name that can't be looked up can't be read or saved either, and the command will say why.
+fn is_standard_error(path: Path) -> Bool {
+  would_damage("/dev/stderr", path) catch _ { false }
 }
 
 fn run(command: Command) {
@@ -192,9 +218,12 @@ fn refuse_overwriting(input: Path, out: Path) {
 }
 
 // A terminal or /dev/null is let off, since it keeps nothing that could be damaged.
+fn would_damage(output: Path, path: Path) -> Bool {
+  io.is_same_file(output, path) and io.stat(path)?.kind != :char_device
+}
+
 fn refuse_printing_into(path: Path) {
-  is_at_risk = (io.is_same_file("/dev/stdout", path)
-      and io.stat(path)?.kind != :char_device) catch e {
+  is_at_risk = would_damage("/dev/stdout", path) catch e {
     fail Failure { outcome: :not_started, messages: [e.unquoted()] }
   }
 
