@@ -575,3 +575,36 @@ test "a diversion doesn't keep a container aboard at the call that it's due at" 
     expect scenarios.read_file_bytes("x.stow") is none
   })
 }
+
+const loop_moves = "ports MYPKG LKCMB NLRTM SGSIN\n"
+
+fn skipped_call_warning(port: Str, count: Int) -> Text {
+  "stow: warning: {port} is no longer the first call, but the ship departs with"
+    + " {count.with_noun("container", "containers")} for it:"
+    + " to make that call now, add --port {port}\n"
+}
+
+test "a loop's calls without --port are accepted, with a warning" with scenarios {
+  on_voyage(() => {
+    write_file("loop.txt", loop_moves)
+    expect run_command("apply a.stow loop.txt --out l.stow") == CommandResult {
+      stdout: """
+        Unloaded: 0
+        Lifted off temporarily: 0
+        Covers opened: 0
+        Loaded: 0
+        Overstows: 4
+          B1  long   14000 kg  at 02-01-D1  for SGSIN  blocks MYPKG
+          B3  short   7000 kg  at 03-02-D1  for none   blocks MYPKG
+          C2  long   10000 kg  at 02-03-D2  for NLRTM  blocks LKCMB
+          A4  short   9000 kg  at 03-01-H2  for LKCMB  blocks MYPKG
+        Aboard: 9 on arrival, 9 on departure
+
+        """,
+      stderr: skipped_call_warning("SGSIN", 2),
+    }
+
+    expect run_command("show l.stow").stdout
+      == voyage_ship.replace("ports SGSIN MYPKG LKCMB NLRTM\n", loop_moves)
+  })
+}
