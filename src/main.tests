@@ -1,5 +1,6 @@
 // These tests run the real main on a simulated machine.
 import crc
+import random { Rng }
 import server/scenarios { CommandResult, check_all_or_nothing, run_command, write_file }
 
 const arrival = """
@@ -607,4 +608,90 @@ test "a loop's calls without --port are accepted, with a warning" with scenarios
     expect run_command("show l.stow").stdout
       == voyage_ship.replace("ports SGSIN MYPKG LKCMB NLRTM\n", loop_moves)
   })
+}
+
+const drawn_ports: List<Text> = ["SGSIN", "MYPKG", "LKCMB"]
+
+// Returns up to three calls, which may repeat.
+fn any_calls(edit rng: Rng) -> List<Text> {
+  List.filled_by(rng.below(4), _ => drawn_ports[rng.below(drawn_ports.size)])
+}
+
+fn ports_line(calls: [Text]) -> Text {
+  if calls.is_empty() { "" } else { "ports {calls.join(" ")}\n" }
+}
+
+data Drawn { ship: Text, moves: Text, options: Text }
+
+// Each container has a stack to itself, so the moves are seldom refused but for their ports.
+fn any_run(edit rng: Rng) -> Drawn {
+  calls = any_calls(edit rng)
+  new_calls = any_calls(edit rng)
+  var ship = ports_line(calls), listed = ports_line(new_calls)
+  for row in 1..=3 {
+    ship.add("stack 02-0{row}-D tiers 1 max 90000\n")
+    var container = "C{row} long 9000 02-0{row}-D1"
+    if rng.below(4) != 0 and rng.choice(calls) is some(port) { container.add(" for {port}") }
+    if rng.below(4) == 0 {
+      listed.add("load {container}\n")
+      continue
+    }
+
+    ship.add("container {container}\n")
+    match rng.below(6) {
+      0 => listed.add("unload C{row}\n")
+      1 => if rng.choice(new_calls + calls) is some(port) { listed.add("divert C{row} {port}\n") }
+      else => {}
+    }
+  }
+
+  options: Text = if rng.below(4) == 0 and calls.first() is some(due) {
+    " --port {due}"
+  } else {
+    ""
+  }
+
+  Drawn { ship, moves: listed, options }
+}
+
+fn first_call(plan: Str) -> Str? {
+  if plan.words().list() is ["ports", first, ..] { first } else { none }
+}
+
+// The warnings that an accepted run should give, going by the text of its two plans.
+fn Drawn.warnings(self, departure: Str) -> Text {
+  due = first_call(@ship) else return ""
+  count = departure.count(" for {due}\n")
+  if @options.is_empty() and first_call(departure) != due and count > 0 {
+    skipped_call_warning(due, count)
+  } else {
+    ""
+  }
+}
+
+test "a run gives the warnings that its plans call for, and none if it's refused" with scenarios {
+  set_time_limit(120s)
+  var warned = 0, silent = 0, refused = 0
+  for seed in 0..600 {
+    var rng = random.new(seed)
+    drawn = any_run(edit rng)
+    with_tool(() => {
+      write_file("ship.txt", drawn.ship)
+      write_file("moves", drawn.moves)
+      expect run_command("pack ship.txt -o a.stow") == CommandResult {}
+      done = run_command("apply a.stow moves -o d.stow{drawn.options}")
+      if done.exit_code != 0 {
+        expect done.exit_code == 1 and not done.stderr.contains("warning")
+        refused += 1
+        return
+      }
+
+      shown = run_command("show d.stow")
+      expect shown.exit_code == 0 and shown.stderr == ""
+      expect done.stderr == drawn.warnings(shown.stdout)
+      if done.stderr.is_empty() { silent += 1 } else { warned += 1 }
+    })
+  }
+
+  expect warned > 20 and silent > 20 and refused > 20
 }
