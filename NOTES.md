@@ -64,5 +64,8 @@
 - The lists go bay by bay. What comes off is listed deck first and from the top, and what's loaded
   is listed hold first and from the bottom. They aren't a crane's schedule, since the lists interleave,
   and they don't say in what order lifted containers go back.
+- The warning of a forgotten `--port` counts all that depart for that port, even those that the same
+  run loads or diverts.
+- Warnings come last, with or without `--out`, so a run that exits with 3 gives none.
 - The plan is saved before the lists are printed, so exit code 3 can mean a saved plan with lost
   lists. Running the command again gives both.

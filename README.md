@@ -116,6 +116,14 @@ overstows go by the new ports.
       B3  short   7000 kg  at 03-02-D1  for MYPKG  was none
       C1  long   11000 kg  at 02-03-D1  for MYPKG  was LKCMB
 
+## Warnings
+A warning is one line on standard error. It's only given by a run that's accepted, and it changes no
+list, plan or exit code.
+
+- **A forgotten `--port`.** If there's no `--port`, the departure's first call differs from the
+  arrival's, and any containers depart for the arrival's first call, `apply` names that port and counts
+  them. They'd stay aboard until the ship comes back, which is right only if the rotation has changed.
+
 ## What's proved
 In every plan that's accepted, on arrival or departure:
 - The ship has at least one stack, so an empty file is never taken for a plan.
@@ -153,6 +161,9 @@ In the lists, up to the point where they're put into words:
   stack from the bottom. The others have the deck first, and each stack from the top. This says
   nothing of how the lists interleave, or of the order in which lifted containers go back.
 
+In the warnings, up to the point where they're put into words:
+- A forgotten `--port` is found exactly as described above, with the right port and count.
+
 In the commands:
 - `apply` saves nothing but the plan of an accepted list, and only at `--out`.
 - If it succeeds, it has printed the lists of those same moves. With `--out`, it doesn't print them
@@ -177,5 +188,6 @@ and ports.
   file has no checksum, so one that has lost some lines may still be accepted.
 - That `apply` and `show` don't start if their standard output is a file that they read or save, and
   that the check of standard error knows such a file by any name.
+- That the warnings are printed, and only by a run that's accepted.
 - What `show` prints, the messages of a refusal, and the exit codes.
 - That a crash leaves the earlier file or the whole new plan.

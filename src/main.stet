@@ -10,6 +10,7 @@ import ./plan_file { FileError }
 import ./plan_text
 import ./port_call { BadMoves, MoveList, Overweight, PortCall, WrongPort }
 import ./report
+import ./slips
 import ./weight
 
 // Updates a ship's binary stowage plan.
@@ -136,6 +137,10 @@ fn apply(arrival_path: Path, moves_path: Path, port: Text?, out: Path?) {
   // The plan is saved first, so that nobody works from the lists of a plan that wasn't.
   if out is some(path) { save(call.departure, path) }
   print(report.format(arrival, call))
+  if slips.skipped_call(arrival, call.departure, port) is some(skipped) {
+    warn("warning: {skipped}")
+  }
+
   if out is none {
     warn("no departure plan was written, since there's no --out")
   }
