@@ -4,13 +4,13 @@ import random { Rng }
 import server/scenarios { CommandResult, check_all_or_nothing, run_command, write_file }
 
 const arrival = """
-  cover 02-C1 max 150
-  stack 02-01-H tiers 3 max 100 cover 1
-    container A short 10 01-01-H1
-    container B short 20 03-01-H1
-    container L long 30 02-01-H2
-  stack 02-01-D tiers 2 max 100 cover 1
-    container D long 40 02-01-D1
+  cover 02-C1 max 150000
+  stack 02-01-H tiers 3 max 100000 cover 1
+    container A short 10000 01-01-H1
+    container B short 20000 03-01-H1
+    container L long 30000 02-01-H2
+  stack 02-01-D tiers 2 max 100000 cover 1
+    container D long 40000 02-01-D1
 
   """
 
@@ -38,10 +38,10 @@ test "show prints what pack was given" with scenarios {
 
 test "an overweight plan can be packed and shown, with a warning" with scenarios {
   with_tool(() => {
-    heavy = arrival.replace("long 40", "long 101")
+    heavy = arrival.replace("long 40000", "long 100001")
     write_file("heavy.txt", heavy)
     expect run_command("pack heavy.txt -o heavy.stow") == CommandResult {}
-    warning = "stack 02-01-D bears 101 kg, which is 1 kg over its limit of 100 kg"
+    warning = "stack 02-01-D bears 100001 kg, which is 1 kg over its limit of 100000 kg"
     expect run_command("show heavy.stow")
       == CommandResult { stdout: heavy, stderr: "stow: warning: {warning}\n" }
   })
@@ -83,18 +83,18 @@ test "whatever fails, pack writes all of the plan or none" with scenarios {
   with_tool(() => check_all_or_nothing("pack in.txt -o out", reads: ["show out"]))
 }
 
-const moves = "unload A\nload N short 5 01-01-H1\n"
+const moves = "unload A\nload N short 5000 01-01-H1\n"
 
 const lists = """
   Unloaded: 1
-    A  short  10 kg  from 01-01-H1
+    A  short  10000 kg  from 01-01-H1
   Lifted off temporarily: 2
-    D  long  40 kg  from 02-01-D1  back to 02-01-D1  on cover 02-C1
-    L  long  30 kg  from 02-01-H2  back to 02-01-H2  in the way in its stack
+    D  long  40000 kg  from 02-01-D1  back to 02-01-D1  on cover 02-C1
+    L  long  30000 kg  from 02-01-H2  back to 02-01-H2  in the way in its stack
   Covers opened: 1
     02-C1
   Loaded: 1
-    N  short  5 kg  to 01-01-H1
+    N  short  5000 kg  to 01-01-H1
   Aboard: 4 on arrival, 4 on departure
 
   """
@@ -102,7 +102,7 @@ const lists = """
 test "apply prints the lists, and writes the departure plan" with scenarios {
   with_tool(() => {
     expect run_command("apply in.stow moves -o out") == CommandResult { stdout: lists }
-    expect run_command("show out").stdout == arrival.replace("A short 10", "N short 5")
+    expect run_command("show out").stdout == arrival.replace("A short 10000", "N short 5000")
     expect run_command("show in.stow").stdout == arrival
   })
 }
@@ -124,15 +124,15 @@ test "a comment doesn't hide the rest of a file whose lines end in CR" with scen
   })
 }
 
-table Refused | moves: Str                | message: Str {
-  misspelled  | "\nunload a"              | "bad:2: expected an id of 1 to 11 capital letters and digits, but found \"a\""
-  absent      | "unload X"                | "bad: X isn't aboard"
-  present     | "load A long 1 02-01-D2"  | "bad: A can't be loaded, since it's already aboard"
-  length      | "shift A 02-01-D2"        | "bad: A is the wrong length for 02-01-D2"
-  taken       | "load N short 1 03-01-D1" | "bad: on departure, N at 03-01-D1 shares a position with D"
-  nowhere     | "shift D 06-01-D1"        | "bad: on departure, D is at 06-01-D1, which this ship doesn't have"
-  floating    | "load N short 1 01-01-D2" | "bad: on departure, N at 01-01-D2 has no support: it needs a short container right below it"
-  heavy       | "load N long 61 02-01-D2" | "bad: on departure, stack 02-01-D bears 101 kg, which is 1 kg over its limit of 100 kg"
+table Refused | moves: Str                   | message: Str {
+  misspelled  | "\nunload a"                 | "bad:2: expected an id of 1 to 11 capital letters and digits, but found \"a\""
+  absent      | "unload X"                   | "bad: X isn't aboard"
+  present     | "load A long 1 02-01-D2"     | "bad: A can't be loaded, since it's already aboard"
+  length      | "shift A 02-01-D2"           | "bad: A is the wrong length for 02-01-D2"
+  taken       | "load N short 1 03-01-D1"    | "bad: on departure, N at 03-01-D1 shares a position with D"
+  nowhere     | "shift D 06-01-D1"           | "bad: on departure, D is at 06-01-D1, which this ship doesn't have"
+  floating    | "load N short 1 01-01-D2"    | "bad: on departure, N at 01-01-D2 has no support: it needs a short container right below it"
+  heavy       | "load N long 60001 02-01-D2" | "bad: on departure, stack 02-01-D bears 100001 kg, which is 1 kg over its limit of 100000 kg"
 }
 
 test "refused moves print no lists, and leave the output file as it was" with scenarios {
@@ -147,11 +147,11 @@ test "refused moves print no lists, and leave the output file as it was" with sc
 
 test "a refusal lists all the mistakes of the first kind, and no others" with scenarios {
   with_tool(() => {
-    var bad = "load N long 111 02-01-D2\n"
+    var bad = "load N long 110001 02-01-D2\n"
     write_file("bad", bad)
     expect run_command("apply in.stow bad") == failed(1, [
-      "bad: on departure, stack 02-01-D bears 151 kg, which is 51 kg over its limit of 100 kg",
-      "bad: on departure, cover 02-C1 bears 151 kg, which is 1 kg over its limit of 150 kg",
+      "bad: on departure, stack 02-01-D bears 150001 kg, which is 50001 kg over its limit of 100000 kg",
+      "bad: on departure, cover 02-C1 bears 150001 kg, which is 1 kg over its limit of 150000 kg",
     ])
 
     bad.add("unload A\nload M long 1 02-01-D3\n")
@@ -225,7 +225,7 @@ test "--out replaces an earlier plan" with scenarios {
   with_tool(() => {
     expect run_command("pack in.txt -o out") == CommandResult {}
     expect run_command("apply in.stow moves -o out") == CommandResult { stdout: lists }
-    expect run_command("show out").stdout == arrival.replace("A short 10", "N short 5")
+    expect run_command("show out").stdout == arrival.replace("A short 10000", "N short 5000")
   })
 }
 
@@ -252,7 +252,7 @@ test "a port that isn't due is refused, with the one that is" with scenarios {
 test "after its last call, a plan is saved as if it had never had any" with scenarios {
   with_tool(() => {
     write_file("last.txt", "ports SGSIN\n" + arrival.replace("01-01-H1", "01-01-H1 for SGSIN"))
-    write_file("load", "load N short 5 01-01-H1")
+    write_file("load", "load N short 5000 01-01-H1")
     expect run_command("pack last.txt -o last") == CommandResult {}
     expect run_command("apply last load --port SGSIN -o out")
       == CommandResult { stdout: lists.replace("from 01-01-H1", "from 01-01-H1  for SGSIN") }
