@@ -695,3 +695,62 @@ test "a run gives the warnings that its plans call for, and none if it's refused
 
   expect warned > 20 and silent > 20 and refused > 20
 }
+
+fn light_warning(id: Str, kg: Int) -> Text {
+  "stow: warning: {id} weighs {kg} kg, which is too light for a container: weights are in kilograms\n"
+}
+
+test "a load whose weight is in tonnes is accepted, with a warning" with scenarios {
+  on_voyage(() => {
+    write_file("tonnes.txt", "load N1 long 30 02-01-H3\n")
+    expect run_command("apply a.stow tonnes.txt --out t.stow") == CommandResult {
+      stdout: """
+        Unloaded: 0
+        Lifted off temporarily: 3
+          B2  long    8000 kg  from 02-01-D2  back to 02-01-D2  on cover 02-C1
+          B1  long   14000 kg  from 02-01-D1  back to 02-01-D1  on cover 02-C1
+          B3  short   7000 kg  from 03-02-D1  back to 03-02-D1  on cover 02-C1
+        Covers opened: 1
+          02-C1
+        Loaded: 1
+          N1  long  30 kg  to 02-01-H3
+        Overstows: 6
+          B2  long    8000 kg  at 02-01-D2  for MYPKG  blocks SGSIN
+          B3  short   7000 kg  at 03-02-D1  for none   blocks SGSIN
+          C2  long   10000 kg  at 02-03-D2  for NLRTM  blocks LKCMB
+          N1  long      30 kg  at 02-01-H3  for none   blocks SGSIN  new
+          A3  short  15000 kg  at 01-01-H2  for NLRTM  blocks SGSIN
+          A4  short   9000 kg  at 03-01-H2  for LKCMB  blocks MYPKG
+        Aboard: 9 on arrival, 10 on departure
+
+        """,
+      stderr: light_warning("N1", 30),
+    }
+
+    expect run_command("apply a.stow tonnes.txt").stderr
+      == light_warning("N1", 30) + "stow: no departure plan was written, since there's no --out\n"
+    expect run_command("apply a.stow tonnes.txt --out x/y")
+      == failed(3, ["x/y: no such file or folder"])
+
+    // It has now arrived aboard.
+    write_file("shift.txt", "shift N1 02-02-H1\n")
+    shifted = run_command("apply t.stow shift.txt --out u.stow")
+    expect shifted.exit_code == 0 and shifted.stderr == ""
+  })
+}
+
+test "pack warns of a container under 1000 kg" with scenarios {
+  light = """
+    stack 02-01-D tiers 2 max 90000
+      container S1 short 1000 01-01-D1
+      container S2 short 999 03-01-D1
+
+    """
+  with_tool(() => {
+    write_file("light.txt", light)
+    expect run_command("pack light.txt --out light.stow")
+      == CommandResult { stderr: light_warning("S2", 999) }
+    expect run_command("show light.stow") == CommandResult { stdout: light }
+    expect run_command("pack light.txt --out x/y") == failed(3, ["x/y: no such file or folder"])
+  })
+}
