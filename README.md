@@ -120,6 +120,9 @@ overstows go by the new ports.
 A warning is one line on standard error. It's only given by a run that's accepted, and it changes no
 list, plan or exit code.
 
+- **A weight in tonnes.** No container weighs under 1000 kg, so `apply` warns of each one that it loads
+  under that, and `pack` of each one that it packs. Exactly 1000 kg gives no warning, and nor does cargo
+  that arrived aboard.
 - **A forgotten `--port`.** If there's no `--port`, the departure's first call differs from the
   arrival's, and any containers depart for the arrival's first call, `apply` names that port and counts
   them. They'd stay aboard until the ship comes back, which is right only if the rotation has changed.
@@ -162,6 +165,7 @@ In the lists, up to the point where they're put into words:
   nothing of how the lists interleave, or of the order in which lifted containers go back.
 
 In the warnings, up to the point where they're put into words:
+- The containers that are found too light are exactly the loads, or the packed ones, under 1000 kg.
 - A forgotten `--port` is found exactly as described above, with the right port and count.
 
 In the commands:

@@ -132,11 +132,13 @@ fn apply(arrival_path: Path, moves_path: Path, port: Text?, out: Path?) {
   refuse_printing_into(moves_path)
 
   arrival = read_plan(arrival_path)
-  call = make_moves(arrival, read_moves(moves_path), port, arrival_path, moves_path)
+  list = read_moves(moves_path)
+  call = make_moves(arrival, list, port, arrival_path, moves_path)
 
   // The plan is saved first, so that nobody works from the lists of a plan that wasn't.
   if out is some(path) { save(call.departure, path) }
   print(report.format(arrival, call))
+  for light in slips.light_loads(list.moves) { warn("warning: {light}") }
   if slips.skipped_call(arrival, call.departure, port) is some(skipped) {
     warn("warning: {skipped}")
   }
@@ -188,6 +190,7 @@ fn pack(path: Path, out: Path) {
   }
 
   save(plan, out)
+  for light in slips.light_cargo(plan.cargo) { warn("warning: {light}") }
 }
 
 fn read_plan(path: Path) -> Plan {
