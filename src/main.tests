@@ -777,3 +777,57 @@ test "pack warns of a container under 1000 kg" with scenarios {
     expect run_command("pack light.txt --out x/y") == failed(3, ["x/y: no such file or folder"])
   })
 }
+
+test "a diversion to this port is refused, even if the ship calls here again" with scenarios {
+  calls = each(loop_moves, "")
+  on_voyage(() => {
+    write_file("here.txt", "{calls}divert A2 SGSIN\n")
+    expect run_command("apply a.stow here.txt --port SGSIN --out x.stow") == failed(1, [
+      "here.txt: A2 can't be diverted, since that's the port of this call: to take it off here, use `unload`",
+    ])
+    expect scenarios.read_file_bytes("x.stow") is none
+  })
+}
+
+test "a container can be diverted to a later call here, once this one is made" with scenarios {
+  on_voyage(() => {
+    write_file("loop.txt", loop_moves)
+    expect run_command("apply a.stow loop.txt --port SGSIN --out d.stow") == CommandResult {
+      stdout: """
+        Unloaded: 2
+          B1  long   14000 kg  from 02-01-D1  for SGSIN
+          A1  short  20000 kg  from 01-01-H1  for SGSIN
+        Lifted off temporarily: 3
+          B2  long    8000 kg  from 02-01-D2  back to 02-01-D1  on cover 02-C1
+          B3  short   7000 kg  from 03-02-D1  back to 03-02-D1  on cover 02-C1
+          A3  short  15000 kg  from 01-01-H2  back to 01-01-H1  in the way in its stack
+        Covers opened: 1
+          02-C1
+        Loaded: 0
+        Overstows: 3
+          B3  short   7000 kg  at 03-02-D1  for none   blocks MYPKG
+          C2  long   10000 kg  at 02-03-D2  for NLRTM  blocks LKCMB
+          A4  short   9000 kg  at 03-01-H2  for LKCMB  blocks MYPKG
+        Aboard: 9 on arrival, 7 on departure
+
+        """,
+    }
+
+    write_file("later.txt", "divert A2 SGSIN\n")
+    expect run_command("apply d.stow later.txt --out e.stow") == CommandResult {
+      stdout: """
+        Unloaded: 0
+        Lifted off temporarily: 0
+        Covers opened: 0
+        Loaded: 0
+        Diverted: 1
+          A2  short  18000 kg  at 03-01-H1  for SGSIN  was MYPKG
+        Overstows: 2
+          B3  short   7000 kg  at 03-02-D1  for none   blocks LKCMB
+          C2  long   10000 kg  at 02-03-D2  for NLRTM  blocks LKCMB
+        Aboard: 7 on arrival, 7 on departure
+
+        """,
+    }
+  })
+}
