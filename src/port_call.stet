@@ -121,6 +121,13 @@ pub fn apply(arrival: Plan, listed: MoveList, port: Text? = none) -> PortCall {
     }
   }
 
+  // Nor does one that arrived aboard leave for this same port, however it came to be for it.
+  claim if succeeds and port is not none {
+    every id, now in result.departure.cargo {
+      if arrival.cargo.has(id) { now.port != port }
+    }
+  }
+
   // Every arriving container departs or is unloaded, and never both. It's unloaded only if asked,
   // or if it's for this port.
   claim if succeeds {
