@@ -23,6 +23,7 @@
 11. A container's port changes only by its own `divert` line, and every change is listed.
 12. Apart from the limits that README.md gives, no command prints into a file that it reads or saves,
     on either output.
+13. When `--port` makes a call, no container that arrived aboard departs for that same port.
 
 ## Other rules
 - All containers are one tier high, and every bay has two short positions.
@@ -47,7 +48,8 @@
 - A `ports` line in the moves can't be empty, so a plan loses its last call only by making it.
 - A `--port` that isn't a code at all, such as `sgsin`, is refused like any other port that isn't due,
   with exit code 1 and the name of the one that is.
-- A container can be diverted to the port of this call only if the ship calls there again.
+- A diversion to the port of this call points to `unload` whatever else is wrong with it, unless the
+  container didn't arrive aboard, when the message says that.
 - Overstows go by the departure's calls. One isn't `new` if on arrival it blocked a container for the
   listed port that's still aboard, even if that wasn't an overstow then, or it now blocks another.
   That goes by the port that the blocked one arrived with, even if it's now diverted. An overstow

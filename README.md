@@ -109,6 +109,10 @@ The moves are refused if it didn't arrive aboard, is already for PORT, is to be 
 diverted twice, or if PORT isn't among the departure's calls. To keep a container aboard past the port
 that it's for, divert it in a run without `--port`, and then make the call.
 
+They're also refused if PORT is that of `--port`, even if the ship calls there again. To take the
+container off here, `unload` it. If it's meant for the later call, divert it in the next run, without
+`--port`. A load may still be for a later call at this port.
+
 If anything is diverted, a list of it follows the loaded one, with positions on departure. The
 overstows go by the new ports.
 
@@ -140,6 +144,7 @@ the unloads that `--port` makes by itself:
   Nothing else appears but the loads.
 - The port of `--port` is the plan's first call. The departure's calls are those that the moves give,
   or else the arrival's, less the one that was made.
+- No container that arrived aboard departs for the port of `--port`.
 - Loads and shifts end up where they were sent. No container changes its weight or length.
 - A container's port changes exactly if it's diverted. Each diverted one arrived aboard, and departs
   for the port that it was given.

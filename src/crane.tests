@@ -167,7 +167,7 @@ fn by_crane(call: Call) -> Outcome {
 
   for id, port in call.diversions {
     was = arriving.get(id) else return :bad_moves
-    if was.port == port or moves.get(id) == :unload { return :bad_moves }
+    if was.port == port or call.port == port or moves.get(id) == :unload { return :bad_moves }
   }
 
   if call.new_calls is some(given) { calls = given }
@@ -352,9 +352,9 @@ fn Call.add_ports(edit self, edit rng: Rng) {
   }
 }
 
-// Most can be made. The rest name any container and any port.
+// Most can be made. The rest name any container, and any port or that of this call.
 fn Call.add_diversions(edit self, edit rng: Rng) {
-  to_come = @new_calls else @calls
+  to_come = (@new_calls else @calls).filter(port => @port != port)
   for id, container in @arriving {
     port = rng.choice(to_come) else break
     is_leaving = @moves.get(id) == :unload or (@port is not none and container.port == @port)
@@ -362,8 +362,13 @@ fn Call.add_diversions(edit self, edit rng: Rng) {
     if is_chosen and not is_leaving and container.port != port { @diversions[id] = port }
   }
 
-  if rng.below(5) == 0 and rng.choice(@arriving.keys() + @moves.keys()) is some(id) {
-    @diversions[id] = ports[rng.below(ports.size)]
+  if rng.below(3) == 0 and rng.choice(@arriving.keys() + @moves.keys()) is some(id) {
+    is_to_this_port = rng.below(2) == 0
+    @diversions[id] = if is_to_this_port and @port is some(port) {
+      PortCode(port)
+    } else {
+      ports[rng.below(ports.size)]
+    }
   }
 }
 
@@ -584,6 +589,7 @@ test "the random calls with ports often meet each case" {
 
 type DiversionCase =
   | refused
+  | to_this_port
   | had_no_port
   | left_in_place
   | lowered
@@ -593,12 +599,15 @@ type DiversionCase =
 
 fn diversion_cases_in(call: Call) -> List<DiversionCase> {
   :worked(worked) = by_crane(call) else {
-    return if by_crane(Call { ..call, diversions: Map() }) is :worked(_) { [:refused] } else { [] }
+    :worked(undiverted) = by_crane(Call { ..call, diversions: Map() }) else return []
+    is_to_this_port =
+      call.diversions.any((_, port) => call.port == port and undiverted.calls.has(port))
+    return if is_to_this_port { [:refused, :to_this_port] } else { [:refused] }
   }
 
   departed = Crane { ship: call.ship, aboard: worked.departure }
   DiversionCase.all.filter(case => call.diversions.any((id, _) => match case {
-    :refused => false
+    :refused | :to_this_port => false
     :had_no_port => call.arriving[id].port is none
     :left_in_place => not worked.lifted.has(id)
     :lowered =>

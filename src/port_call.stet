@@ -37,6 +37,7 @@ pub type MoveError =
 
 pub table DiversionError | reason: Str {
   not_aboard             | "it didn't arrive aboard"
+  to_this_port           | "that's the port of this call: to take it off here, use `unload`"
   due_here               | "it's for this port"
   unloaded               | "it's to be unloaded"
   same_port              | "it's already for that port"
@@ -372,6 +373,7 @@ fn diversion_error(
   port: Text?,
 ) -> DiversionError? {
   was = aboard else return :not_aboard
+  if port == new_port { return :to_this_port }
   if is_for(was, port) { return :due_here }
   if move == :unload { return :unloaded }
   if was.port == new_port { :same_port } else { none }

@@ -180,16 +180,26 @@ test "a container for this port can't be diverted at the call, but can be before
   expect apply(sold, moves_of(), "SGSIN").departure.cargo == sold.cargo
 }
 
+test "no container can be diverted to the port of this call, whatever its own port and move" {
+  calls = each("SGSIN MYPKG", "SGSIN MYPKG SGSIN")
+  listed = moves_of(unload: "C", divert: "A SGSIN, B SGSIN, C SGSIN, D SGSIN")
+  expect on_voyage(calls, for_two_ports, listed, "SGSIN") fails BadMoves {
+    errors: [
+      :not_diverted("A", :to_this_port),
+      :not_diverted("B", :to_this_port),
+      :not_diverted("C", :to_this_port),
+      :not_diverted("D", :to_this_port),
+    ],
+  }
+}
+
 test "a diversion's port has to be among the departure's calls" {
   expect on_voyage(
     "SGSIN MYPKG",
     for_two_ports,
-    moves_of(divert: "B SGSIN"),
+    moves_of(divert: "B LKCMB"),
     "SGSIN",
-  ) fails Unsound { faults: [:no_call("B", "SGSIN")] }
-
-  again = on_voyage("SGSIN MYPKG SGSIN", for_two_ports, moves_of(divert: "B SGSIN"), "SGSIN")
-  expect again.departure.cargo["B"].port == "SGSIN"
+  ) fails Unsound { faults: [:no_call("B", "LKCMB")] }
 
   expect on_voyage("", "A 02-04-D1", moves_of(divert: "A LKCMB")) fails Unsound {
     faults: [:no_call("A", "LKCMB")],
