@@ -831,3 +831,20 @@ test "a container can be diverted to a later call here, once this one is made" w
     }
   })
 }
+
+test "a long container over two short ones is refused for both" with scenarios {
+  on_voyage(() => {
+    write_file("clash.txt", "load N1 long 12000 02-01-H2\n")
+    expect run_command("apply a.stow clash.txt --out x.stow") == failed(1, [
+      "clash.txt: on departure, N1 at 02-01-H2 shares a position with A3",
+      "clash.txt: on departure, N1 at 02-01-H2 shares a position with A4",
+    ])
+
+    write_file("clash.txt", voyage_ship + "container N1 long 12000 02-01-H2\n")
+    expect run_command("pack clash.txt --out x.stow") == failed(1, [
+      "clash.txt: N1 at 02-01-H2 shares a position with A3",
+      "clash.txt: N1 at 02-01-H2 shares a position with A4",
+    ])
+    expect scenarios.read_file_bytes("x.stow") is none
+  })
+}
