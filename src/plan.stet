@@ -55,6 +55,21 @@ spec fn are_apart(a: Position, b: Position) -> Bool {
   a.stack != b.stack or a.tier != b.tier or (a.span, b.span) is (:fore, :aft) | (:aft, :fore)
 }
 
+// Each container that shares a position is named in a fault of that kind.
+spec fn names_all_sharers(faults: [Fault], cargo: Cargo) -> Bool {
+  every id, one in cargo {
+    every other_id, other in cargo {
+      id == other_id or are_apart(one.position, other.position) or names_sharer(faults, id)
+    }
+  }
+}
+
+spec fn names_sharer(faults: [Fault], id: ContainerId) -> Bool {
+  any fault in faults {
+    fault is :shared_position(one, _, other) and (one == id or other == id)
+  }
+}
+
 // Above the first tier, a container stands on one of its own length, or a long one on two short.
 spec fn is_supported(cargo: Cargo) -> Bool {
   every _, container in cargo { stands(cargo, container.position) }
@@ -95,6 +110,10 @@ pub fn Plan.new(take layout: Layout, take cargo: Cargo, take calls: Calls = []) 
       and result.calls == old calls
   }
 
+  claim if fails Unsound { faults } and not (old layout).stacks.is_empty() {
+    names_all_sharers(faults, old cargo)
+  }
+
   if layout.stacks.is_empty() { fail Unsound { faults: [:no_stacks] } }
   faults = position_faults(layout, cargo)
     + sharing_faults(cargo)
@@ -119,6 +138,7 @@ fn position_faults(layout: Layout, cargo: Cargo) -> List<Fault> {
 
 fn sharing_faults(cargo: Cargo) -> List<Fault> {
   claim result.is_empty() == shares_nothing(cargo)
+  claim names_all_sharers(result, cargo)
 
   var faults = List<Fault>(), occupants = Occupants.new()
   for id, container in cargo {

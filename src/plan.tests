@@ -49,3 +49,27 @@ test "each container's port has to be among the calls" {
   expect faults_of(list, "SGSIN LKCMB") == [:no_call("C", "MYPKG")]
   expect faults_of(list) == [:no_call("A", "SGSIN"), :no_call("C", "MYPKG")]
 }
+
+// Each is its position, and the short positions that it takes up.
+const places: List<(Text, List<Text>)> = [
+  ("01-01-H1", ["fore"]),
+  ("03-01-H1", ["aft"]),
+  ("02-01-H1", ["fore", "aft"]),
+  ("02-01-D1", ["deck"]),
+]
+
+test "those that share a position are all named, and no others, in any order" {
+  chosen = List.filled_by(each(2..=5), _ => places[each(0..places.size)])
+  list = List.filled_by(chosen.size, number => "C{number} {chosen[number].0}").join(", ")
+  var named = Set<Text>(), sharing = Set<Text>()
+  for fault in faults_of(list) {
+    :shared_position(id, _, other) = fault else panic("nothing else is wrong")
+    named.extend([id, other])
+  }
+
+  for number, (_, taken) in chosen {
+    if taken.any(end => chosen.count(other => other.1.has(end)) > 1) { sharing.add("C{number}") }
+  }
+
+  expect named == sharing
+}
