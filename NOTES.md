@@ -24,6 +24,7 @@
 12. Apart from the limits that README.md gives, no command prints into a file that it reads or saves,
     on either output.
 13. When `--port` makes a call, no container that arrived aboard departs for that same port.
+14. A refusal for shared positions names every container that shares one.
 
 ## Other rules
 - All containers are one tier high, and every bay has two short positions.

@@ -137,6 +137,8 @@ In every plan that's accepted, on arrival or departure:
 - Each container is in a position that the ship has, no two share one, and each has support.
 - Each container's port, if it has one, is among the plan's calls.
 
+When a plan is refused for shared positions, its faults name every container that shares one.
+
 For every list of moves that's accepted, where a *move* is an unload, a load or a shift, including
 the unloads that `--port` makes by itself:
 - Each arriving container is in the departure plan or the unloaded list, and never both. Those that are
@@ -198,5 +200,6 @@ and ports.
 - That `apply` and `show` don't start if their standard output is a file that they read or save, and
   that the check of standard error knows such a file by any name.
 - That the warnings are printed, and only by a run that's accepted.
-- What `show` prints, the messages of a refusal, and the exit codes.
+- What `show` prints, the exit codes, and the messages of a refusal, including that each fault is
+  printed, and that no other container is said to share a position.
 - That a crash leaves the earlier file or the whole new plan.

@@ -175,12 +175,12 @@ test "a refusal lists all the mistakes of the first kind, and no others" with sc
 }
 
 // A sealed file has the right checksum for its damage.
-table Damage    | offset: Int | byte: u8 | is_sealed: Bool | message: Str {
+table Damage    | offset: Int | byte: u8 | is_sealed: Bool | faults: Str {
   weight        | 32          | 11       | false           | "the file is damaged or cut short: its checksum is wrong"
   no_such_cover | 19          | 2        | true            | "stack 02-01-H names cover 02-C2, which isn't listed before it"
   off_the_cover | 53          | 0        | true            | "stacks 02-01-D and 02-01-H share a row, but not a cover"
   floating      | 62          | 2        | true            | "D at 02-01-D2 has no support: it needs a long container or two short ones right below it"
-  overlapping   | 44          | 1        | true            | "L at 02-01-H1 shares a position with A"
+  overlapping   | 44          | 1        | true            | "L at 02-01-H1 shares a position with A\nL at 02-01-H1 shares a position with B"
 }
 
 test "each command refuses a damaged plan, and leaves the output file as it was" with scenarios {
@@ -193,10 +193,11 @@ test "each command refuses a damaged plan, and leaves the output file as it was"
     file.put_be32(crc.crc32(0, file))
   }
 
+  faults: List<Text> = damage.faults.lines().map(fault => "bad: {fault}")
   with_tool(() => {
     write_file("bad", file)
     write_file("out", "earlier")
-    expect run_command(command) == failed(1, ["bad: {damage.message}"])
+    expect run_command(command) == failed(1, faults.map(fault => fault[..]))
     expect scenarios.read_file("out") == "earlier"
   })
 }

@@ -159,8 +159,28 @@ fn sharing_faults(cargo: Cargo) -> List<Fault> {
       }
     }
 
-    if occupants.overlapping(container.position) is some(other) {
-      faults.push(:shared_position(id, container.position, other))
+    // One that has lost its place among the occupants was named by the one that took it.
+    invariant every seen, each in cargo {
+      _rest.has(seen)
+        or occupants.by_position.get(each.position) == seen
+        or names_sharer(faults, seen)
+    }
+
+    invariant every a, one in cargo {
+      every b, other in cargo {
+        a == b
+          or _rest.has(a)
+          or _rest.has(b)
+          or are_apart(one.position, other.position)
+          or names_sharer(faults, a)
+      }
+    }
+
+    clashes = occupants.clashes(id, container.position)
+    spec earlier = faults
+    faults += clashes
+    prove every each: ContainerId {
+      if names_sharer(earlier, each) or names_sharer(clashes, each) { names_sharer(faults, each) }
     }
 
     occupants.put(container.position, id)
@@ -221,16 +241,28 @@ pub fn Occupants.new() -> Occupants { Occupants { by_position: Map() } }
 
 pub fn Occupants.put(edit self, position: Position, id: ContainerId) { @by_position[position] = id }
 
-// Returns a container that takes up some of this position.
-pub fn Occupants.overlapping(self, position: Position) -> ContainerId? {
-  long = @by_position.get(Position { ..position, span: :both })
-  fore = @by_position.get(Position { ..position, span: :fore })
-  aft = @by_position.get(Position { ..position, span: :aft })
-  match position.span {
-    :fore => long else fore
-    :aft => long else aft
-    :both => long else fore else aft
+pub fn Occupants.is_free(self, position: Position) -> Bool {
+  Span.all.all(
+    span => not span.overlaps(position.span) or not @by_position.has(Position { ..position, span })
+  )
+}
+
+// Returns a fault for each occupant that takes up some of this container's position.
+fn Occupants.clashes(self, id: ContainerId, position: Position) -> List<Fault> {
+  claim result.is_empty() == every taken, _ in @by_position { are_apart(taken, position) }
+  claim every taken, other in @by_position {
+    are_apart(taken, position) or (names_sharer(result, id) and names_sharer(result, other))
   }
+
+  var faults = List<Fault>()
+  for span in Span.all {
+    if span.overlaps(position.span)
+        and @by_position.get(Position { ..position, span }) is some(other) {
+      faults.push(:shared_position(id, position, other))
+    }
+  }
+
+  faults
 }
 
 pub Fault is Shown {

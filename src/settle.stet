@@ -38,7 +38,7 @@ pub spec fn is_lowered(was: Container, now: Container) -> Bool {
 fn lowest_free(occupants: Occupants, was: Position) -> Position {
   for tier in 1..was.tier {
     lower = Position { ..was, tier }
-    if occupants.overlapping(lower) is none { return lower }
+    if occupants.is_free(lower) { return lower }
   }
 
   was
