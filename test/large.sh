@@ -62,3 +62,22 @@ code=0
 "$PROGRAM" apply arrival.stow wrong 2> errors || code=$?
 [ "$code" = 1 ]
 [ "$(grep -c "isn't aboard" errors)" = 20000 ]
+
+# Nor is any container left out of a refusal, when a long one is added to each pair of short ones.
+awk '{ print } $3 == "short" && sub(/^01/, "02", $5) { print "container L" $2, "long 20000", $5 }' \
+  arrival.txt > clashing.txt
+code=0
+"$PROGRAM" pack clashing.txt --out clashing.stow 2> errors || code=$?
+[ "$code" = 1 ]
+awk '$1 == "container" && $4 == 20000 { print $2 }' clashing.txt | sort > sharing
+awk '$6 == "shares" { print $3; print $10 }' errors | sort -u | cmp sharing -
+
+# Or out of the warnings, when the whole cargo is packed or loaded in tonnes.
+awk '$1 == "container" { $4 /= 1000 } { print }' arrival.txt > tonnes.txt
+grep -v container arrival.txt > empty.txt
+awk '$1 == "container" { $1 = "load"; print }' tonnes.txt > loads
+"$PROGRAM" pack empty.txt --out empty.stow
+"$PROGRAM" pack tonnes.txt --out tonnes.stow 2> packed
+"$PROGRAM" apply empty.stow loads --out loaded.stow > lists 2> loaded
+cmp packed loaded
+awk '/kilograms$/ { print $3 }' loaded | sort | cmp arrived -

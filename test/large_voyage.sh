@@ -72,3 +72,9 @@ grep -v P0255 staying > diverted
 awk '$9 == "was" { print $1, $10 }' lists | sort | cmp diverted -
 "$PROGRAM" show departure.stow > departure.txt
 [ "$(grep -c 'for P0255$' departure.txt)" = 276479 ]
+
+# Putting the first call last, without making it, gets one warning for all of its containers.
+awk '$1 == "ports" { first = $2; $2 = ""; print $0, first }' arrival.txt > looped
+"$PROGRAM" apply arrival.stow looped --out departure.stow > lists 2> warnings
+[ "$(wc -l < warnings)" = 1 ]
+grep -q 'P0001 is no longer the first call, but the ship departs with 1,024 containers' warnings
