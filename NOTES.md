@@ -1,9 +1,7 @@
 # Notes
 
 ## Open questions about the spec
-- **May a container that's for the port of `--port` be diverted in that same call?** Taken as no, since
-  rule 7 has it unloaded there, and the ticket refuses a diversion of one with an `unload` line. To
-  keep it aboard, divert it first in a run without `--port`, and then make the call.
+None.
 
 ## Rules that must always hold
 1. No two containers share a position, and a long one takes up both of its short positions.
@@ -29,7 +27,8 @@
 ## Other rules
 - All containers are one tier high, and every bay has two short positions.
 - The weight limits come from the ship's file. A ship may arrive overweight, so that the moves can
-  mend it, but has to depart within every limit, even where no move touched it.
+  mend it, but has to depart within every limit, even where no move touched it. That holds for a run
+  without `--port` too, even one that only diverts.
 - A stack's limit is for all that's in it, at both ends. A cover's is for the deck stacks on it. A
   weight that equals its limit is allowed.
 - Loading into the hold opens a cover just as unloading does, even if the cover is bare.
@@ -54,7 +53,8 @@
 - Overstows go by the departure's calls. One isn't `new` if on arrival it blocked a container for the
   listed port that's still aboard, even if that wasn't an overstow then, or it now blocks another.
   That goes by the port that the blocked one arrived with, even if it's now diverted. An overstow
-  that's itself diverted is always `new`, even if it's now due sooner than it was.
+  that's itself diverted is always `new`, even if it's now due sooner than it was. A `ports` line
+  doesn't by itself make one `new`.
 - An id's check digit isn't tested, since owners' own containers may not have a valid one.
 - `pack` and `show` accept an overweight plan, and `show` warns of it. Every command refuses a plan
   in which containers overlap or lack support, a container's port isn't among the calls, or the ship

@@ -41,7 +41,7 @@ These can't be guarded:
 - Another program that writes to the file, as in `| tee departure.stow`.
 - A file that's emptied by `>` or `2>`, which the shell does before the command starts.
 - A wrong command line or `--help`, whose text is printed before the files are known.
-- A file that the system fails to look up, whose error still goes to standard error.
+- A name that's mistyped, or that the system fails to look up. Its error still goes to standard error.
 
 ## Positions
 `06-03-D2` is bay 06, row 03, and the second tier on deck. `H` is the hold, and tiers count up from 1.
@@ -196,7 +196,8 @@ and ports.
 - The order of covers, of rows within a bay, and of the two ends of a tier.
 - That the command line and the files are read as they're meant, and that a damaged binary plan or a
   container's second move or `divert` line is refused. The proofs start from what was read. A text
-  file has no checksum, so one that has lost some lines may still be accepted.
+  file has no checksum, so one that has lost some lines, or is cut within its last line, may still be
+  accepted. Cut before `for PORT`, it gives that container no port.
 - That `apply` and `show` don't start if their standard output is a file that they read or save, and
   that the check of standard error knows such a file by any name.
 - That the warnings are printed, and only by a run that's accepted.

@@ -1,4 +1,6 @@
 # Reviews
+Nothing below is still open. Both bugs are fixed, and questions 1, 5 and 8 led to a refusal and two
+warnings. The owner settled the other questions as the program answered them.
 
 ## 2027-01-09, at a163842 (diversions)
 One bug was found, which takes a slip in a redirection to meet. No wrong plan or list was found.
