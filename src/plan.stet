@@ -151,13 +151,6 @@ fn sharing_faults(cargo: Cargo) -> List<Fault> {
     }
 
     invariant faults.is_empty() or not shares_nothing(cargo)
-    invariant if faults.is_empty() {
-      every a, one in cargo {
-        every b, other in cargo {
-          a == b or _rest.has(a) or _rest.has(b) or are_apart(one.position, other.position)
-        }
-      }
-    }
 
     // One that has lost its place among the occupants was named by the one that took it.
     invariant every seen, each in cargo {

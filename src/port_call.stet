@@ -265,6 +265,15 @@ pub fn apply(arrival: Plan, listed: MoveList, port: Text? = none) -> PortCall {
     }
   }
 
+  // What stands on a container that comes off is in the way of the same goal.
+  prove every lower_id, lower in arrival.cargo {
+    every upper_id, upper in arrival.cargo {
+      if (work.has(lower_id) or lifted.has(lower_id)) and rests_on(upper, lower) {
+        work.has(upper_id) or lifted.has(upper_id)
+      }
+    }
+  }
+
   overstows = overstow.find(arrival, departure)
   PortCall {
     departure,
