@@ -200,7 +200,7 @@ and ports.
   accepted. Cut before `for PORT`, it gives that container no port.
 - That `apply` and `show` don't start if their standard output is a file that they read or save, and
   that the check of standard error knows such a file by any name.
-- That the warnings are printed, and only by a run that's accepted.
+- That each command prints the warnings that it should, once each, and only if the run is accepted.
 - What `show` prints, the exit codes, and the messages of a refusal, including that each fault is
   printed, and that no other container is said to share a position.
 - That a crash leaves the earlier file or the whole new plan.

@@ -49,6 +49,7 @@ claim before io.read(path, _) { is_standard_error(path) returned false }
 claim before io.save(path, _, _) { is_standard_error(path) returned false }
 claim before warn(_) { not is_standard_error returned true }
 claim never uses Log except [warn, cli.report]
+claim never uses Stderr
 
 fn main() -> u8 {
   command = cli.read<Command>("stow") catch e { return cli.report(e) }
