@@ -1,7 +1,9 @@
 // Making a call with --port, and changing the calls.
 import server/scenarios { CommandResult, run_command, write_file }
-import ../main { failed }
-import ./ships { plain_ship, plain_lists, voyage_ship, with_plain_ship, with_voyage_ship }
+import ../main { failed, no_out_notice }
+import ./ships {
+  plain_lists, plain_ship, voyage_ship, with_heavy_ship, with_plain_ship, with_voyage_ship,
+}
 
 const singapore_moves = """
   unload B1
@@ -146,6 +148,59 @@ test "a call can't be made twice, or carry a container past its port" with scena
       "omit.txt: on departure, B2 is for MYPKG, which isn't among the calls still to make",
     ])
     expect scenarios.read_file_bytes("x.stow") is none
+  })
+}
+
+test "a call can't leave a long container on one short one" with scenarios {
+  with_heavy_ship(() => {
+    expect run_command("apply a.stow none.txt --port SGSIN --out x.stow") == failed(1, [
+      "none.txt: on departure, L1 at 02-01-H2 has no support:"
+        + " it needs a long container or two short ones right below it",
+    ])
+    expect scenarios.read_file_bytes("x.stow") is none
+  })
+}
+
+test "a call works in two bays, and the last call lists no overstows" with scenarios {
+  with_heavy_ship(() => {
+    expect run_command("apply a.stow work.txt --port SGSIN --out d.stow") == CommandResult {
+      stdout: """
+        Unloaded: 2
+          A1  short  20000 kg  from 01-01-H1  for SGSIN
+          D1  long   14000 kg  from 06-01-D1  for SGSIN
+        Lifted off temporarily: 3
+          L1  long   15000 kg  from 02-01-H2  back to 02-01-H2  in the way in its stack
+          D2  long   12000 kg  from 06-01-D2  back to 06-01-D1  in the way in its stack
+          E1  short   7000 kg  from 05-02-D1  back to 07-02-H1  shifted
+        Covers opened: 2
+          02-C1
+          06-C2
+        Loaded: 1
+          N1  short  16000 kg  to 01-01-H1  for MYPKG
+        Overstows: 0
+        Aboard: 7 on arrival, 6 on departure
+
+        """,
+    }
+
+    expect run_command("apply d.stow none.txt --port MYPKG") == CommandResult {
+      stdout: """
+        Unloaded: 5
+          L1  long   15000 kg  from 02-01-H2  for MYPKG
+          N1  short  16000 kg  from 01-01-H1  for MYPKG
+          A2  short  18000 kg  from 03-01-H1  for MYPKG
+          D2  long   12000 kg  from 06-01-D1  for MYPKG
+          H1  long   22000 kg  from 06-01-H1  for MYPKG
+        Lifted off temporarily: 0
+        Covers opened: 2
+          02-C1
+          06-C1
+        Loaded: 0
+        Aboard: 6 on arrival, 1 on departure
+
+        """,
+      stderr: no_out_notice,
+    }
   })
 }
 

@@ -1,8 +1,8 @@
-// What the commands do to files, and how they fail. Redirections need the built program, so they're
-// tried in test/.
+// The commands' options and exit codes, and what they do to files. Redirections need the built
+// program, so they're tried in test/.
 import server/scenarios { CommandResult, check_all_or_nothing, run_command }
 import ../main { failed }
-import ./ships { plain_ship, plain_lists, with_plain_ship }
+import ./ships { plain_lists, plain_ship, with_heavy_ship, with_plain_ship }
 
 test "each kind of failure has its exit code" with scenarios {
   with_plain_ship(() => {
@@ -22,11 +22,29 @@ test "apply overwrites neither of its inputs" with scenarios {
   })
 }
 
+test "--out can't be an input by another spelling" with scenarios {
+  with_heavy_ship(() => {
+    expect run_command("apply a.stow work.txt --port SGSIN --out ./a.stow")
+      == failed(2, ["--out would overwrite a.stow"])
+  })
+}
+
 test "--out replaces an earlier plan" with scenarios {
   with_plain_ship(() => {
     expect run_command("pack in.txt -o out") == CommandResult {}
     expect run_command("apply in.stow moves -o out") == CommandResult { stdout: plain_lists }
     expect run_command("show out").stdout == plain_ship.replace("A short 10000", "N short 5000")
+  })
+}
+
+test "of two --port or two --out options, the last is used" with scenarios {
+  with_heavy_ship(() => {
+    once = run_command("apply a.stow work.txt --port SGSIN --out once.stow")
+    expect once.exit_code == 0
+    expect run_command("apply a.stow work.txt --port MYPKG --port SGSIN --out x.stow --out d.stow")
+      == once
+    expect scenarios.read_file_bytes("d.stow") == scenarios.read_file_bytes("once.stow")
+    expect run_command("show x.stow") == failed(2, ["x.stow: no such file or folder"])
   })
 }
 

@@ -2,7 +2,8 @@
 import server/scenarios { CommandResult, run_command, write_file }
 import ../main { failed, no_out_notice }
 import ./ships {
-  plain_ship, plain_lists, plain_moves, voyage_ship, with_plain_ship, with_voyage_ship,
+  plain_lists, plain_moves, plain_ship, voyage_ship, with_heavy_ship, with_plain_ship,
+  with_voyage_ship,
 }
 
 test "apply prints the lists, and writes the departure plan" with scenarios {
@@ -92,6 +93,15 @@ test "a long container over two short ones is refused for both" with scenarios {
     expect run_command("pack clash.txt --out x.stow") == failed(1, [
       "clash.txt: N1 at 02-01-H2 shares a position with A3",
       "clash.txt: N1 at 02-01-H2 shares a position with A4",
+    ])
+    expect scenarios.read_file_bytes("x.stow") is none
+  })
+}
+
+test "a ship that arrives overweight can't depart so, even with no moves" with scenarios {
+  with_heavy_ship(() => {
+    expect run_command("apply a.stow none.txt --out x.stow") == failed(1, [
+      "none.txt: on departure, cover 06-C1 bears 26000 kg, which is 1000 kg over its limit of 25000 kg",
     ])
     expect scenarios.read_file_bytes("x.stow") is none
   })

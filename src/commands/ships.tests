@@ -64,3 +64,34 @@ pub const loop_moves = "ports MYPKG LKCMB NLRTM SGSIN\n"
 pub fn with_voyage_ship(scene: fn()) {
   with_files([("a.stow", packed(voyage_ship)), ("none.txt", "# no moves\n")], scene)
 }
+
+// This one has two bays, and arrives with cover 06-C1 over its limit.
+pub const heavy_ship = """
+  ports SGSIN MYPKG
+
+  cover 02-C1 max 60000
+  stack 02-01-H tiers 3 max 90000 cover 1
+    container A1 short 20000 01-01-H1 for SGSIN
+    container A2 short 18000 03-01-H1 for MYPKG
+    container L1 long 15000 02-01-H2 for MYPKG
+  stack 02-01-D tiers 3 max 50000 cover 1
+
+  cover 06-C1 max 25000
+  cover 06-C2 max 60000
+  stack 06-01-H tiers 2 max 60000 cover 1
+    container H1 long 22000 06-01-H1 for MYPKG
+  stack 06-01-D tiers 2 max 50000 cover 1
+    container D1 long 14000 06-01-D1 for SGSIN
+    container D2 long 12000 06-01-D2 for MYPKG
+  stack 06-02-H tiers 2 max 60000 cover 2
+  stack 06-02-D tiers 2 max 50000 cover 2
+    container E1 short 7000 05-02-D1
+
+  """
+
+// These fill the gap that Singapore's cargo leaves below L1, and open a cover in the other bay.
+const heavy_moves = "load N1 short 16000 01-01-H1 for MYPKG\nshift E1 07-02-H1\n"
+
+pub fn with_heavy_ship(scene: fn()) {
+  with_files([("a.stow", packed(heavy_ship)), ("none.txt", ""), ("work.txt", heavy_moves)], scene)
+}

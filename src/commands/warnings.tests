@@ -1,7 +1,10 @@
 // What's accepted with a warning. random_warnings.tests tries the same on random ships.
 import server/scenarios { CommandResult, run_command, write_file }
 import ../main { failed, no_out_notice }
-import ./ships { plain_ship, loop_moves, voyage_ship, with_plain_ship, with_voyage_ship }
+import ./ships {
+  heavy_ship, loop_moves, plain_ship, voyage_ship, with_heavy_ship, with_plain_ship,
+  with_voyage_ship,
+}
 
 pub fn light_warning(id: Str, kg: Int) -> Text {
   "stow: warning: {id} weighs {kg} kg, which is too light for a container: weights are in kilograms\n"
@@ -21,6 +24,16 @@ test "an overweight plan can be packed and shown, with a warning" with scenarios
     warning = "stack 02-01-D bears 100001 kg, which is 1 kg over its limit of 100000 kg"
     expect run_command("show heavy.stow")
       == CommandResult { stdout: heavy, stderr: "stow: warning: {warning}\n" }
+  })
+}
+
+test "show warns of a cover that's over its limit, as it does of a stack" with scenarios {
+  with_heavy_ship(() => {
+    write_file("ship.txt", heavy_ship)
+    expect run_command("pack ship.txt -o a.stow") == CommandResult {}
+    warning = "cover 06-C1 bears 26000 kg, which is 1000 kg over its limit of 25000 kg"
+    expect run_command("show a.stow")
+      == CommandResult { stdout: heavy_ship, stderr: "stow: warning: {warning}\n" }
   })
 }
 
