@@ -1,5 +1,7 @@
 // Applies a port's moves to a plan. All that comes off does so before anything goes on, so the
 // order of the moves doesn't matter.
+part port_call_rules
+
 import ./access { Obstacle, blocks, is_on_cover_over, is_over, rests_on }
 import ./layout { CoverId }
 import ./overstow { Overstow }
@@ -47,199 +49,41 @@ pub data WrongPort { named: Text, due: PortCode? }
 pub data BadMoves { errors: List<MoveError> }
 pub data Overweight { overloads: List<Overload> }
 
-// A crane has to reach where each moved container stands, and where it's going.
-spec fn any_goal(arrival: Plan, moves: Moves, matches: fn(Position) -> Bool) -> Bool {
-  any id, move in moves {
-    (arrival.cargo.get(id) is some(was) and matches(was.position))
-      or (move is :load(container) and matches(container.position))
-      or (move is :shift(position) and matches(position))
-  }
-}
-
-spec fn is_in_the_way(arrival: Plan, moves: Moves, at: Position) -> Bool {
-  any_goal(arrival, moves, goal => blocks(arrival.layout, at, goal))
-}
-
-spec fn is_worked_below(arrival: Plan, moves: Moves, cover: CoverId) -> Bool {
-  any_goal(arrival, moves, goal => arrival.layout.lies_below(goal.stack, cover))
-}
-
-// Where several reasons are true, a shift comes first, and then a cover.
-spec fn is_reason(arrival: Plan, moves: Moves, id: ContainerId, reason: LiftReason) -> Bool {
-  was = arrival.cargo.get(id) else return false
-  at = was.position
-  match reason {
-    :shifted => moves.get(id) is some(:shift(_))
-    :blocking(:on_cover(cover)) => not moves.has(id)
-      and arrival.layout.stands_on(at.stack, cover)
-      and is_worked_below(arrival, moves, cover)
-    :blocking(:in_stack) => not moves.has(id)
-      and any_goal(arrival, moves, goal => is_over(at, goal))
-      and not any_goal(
-        arrival,
-        moves,
-        goal => is_on_cover_over(arrival.layout, at.stack, goal.stack),
-      )
-  }
-}
-
-spec fn PortCall.takes_off(self, id: ContainerId) -> Bool { @unloaded.has(id) or @lifted.has(id) }
-
-spec fn PortCall.is_open(self, at: Position) -> Bool {
-  every cover: CoverId {
-    if @departure.layout.lies_below(at.stack, cover) { @opened.has(cover) }
-  }
-}
-
-// The container as it arrived, but with the port of its diversion, if it has one.
-spec fn readdressed(arrival: Plan, diversions: Diversions, id: ContainerId) -> Container? {
-  was = try arrival.cargo.get(id)
-  if diversions.get(id) is some(port) { Container { ..was, port } } else { was }
-}
-
 // With a `port`, this is the plan's first call. Without one, only the listed moves are made.
+// The rules that it claims are spelled out in port_call_rules.stet.
 pub fn apply(arrival: Plan, listed: MoveList, port: Text? = none) -> PortCall {
-  spec moves = with_discharge(listed.moves, arrival.cargo, port)
-
-  // Only the first call can be made, and then it's no longer to come.
+  // Only the first call can be made, and only a diversion changes a container's port. Plan claims
+  // that each departing container's port is still to come.
   claim (fails WrongPort) == (port is some(named) and arrival.calls.first() != named)
+  claim if succeeds { result.has_right_calls(arrival, listed, port) }
+  claim if succeeds and port is not none { result.keeps_none_for(arrival, port) }
+  claim if succeeds { result.keeps_other_ports(arrival, listed.diversions) }
+  claim if succeeds { result.makes_diversions(arrival, listed.diversions) }
+
+  // Each container ends up where it should. By the first two, none is carried past its port.
+  claim if succeeds { result.accounts_for_all(arrival) }
+  claim if succeeds { result.unloads_exactly(arrival, listed, port) }
+  claim if succeeds { result.adds_only_loads(arrival, listed) }
+  claim if succeeds { result.makes_moves(arrival, listed) }
+
+  // The crane does just what its work needs. That's the listed moves, and this port's unloads.
   claim if succeeds {
-    if listed.calls is some(calls) {
-      result.departure.calls == calls
-    } else if port is some(named) {
-      [named] + result.departure.calls == arrival.calls
-    } else {
-      result.departure.calls == arrival.calls
-    }
+    work = with_discharge(listed.moves, arrival.cargo, port)
+    result.lifts_exactly(arrival, work)
+      and result.gives_true_reasons(arrival, work)
+      and result.opens_exactly(arrival, work)
+      and result.leaves_the_rest(arrival, work, listed.diversions)
   }
 
-  // No container is carried past its port. Plan claims that the others' ports are still to come.
-  claim if succeeds and port is not none {
-    every id, was in arrival.cargo {
-      if was.port == port {
-        result.unloaded.has(id) and not result.departure.cargo.has(id)
-      }
-    }
-  }
-
-  // Nor does one that arrived aboard leave for this same port, however it came to be for it.
-  claim if succeeds and port is not none {
-    every id, now in result.departure.cargo {
-      if arrival.cargo.has(id) { now.port != port }
-    }
-  }
-
-  // Every arriving container departs or is unloaded, and never both. It's unloaded only if asked,
-  // or if it's for this port.
+  // It's never asked to do the impossible.
+  claim if succeeds { result.pulls_none_from_under(arrival) }
+  claim if succeeds { result.clears_opened_covers(arrival) }
+  claim if succeeds { result.takes_off_through_open_covers(arrival) }
   claim if succeeds {
-    every id, _ in arrival.cargo { result.departure.cargo.has(id) != result.unloaded.has(id) }
+    result.puts_on_through_open_covers(arrival, listed.diversions)
   }
 
-  claim if succeeds {
-    every id: ContainerId {
-      result.unloaded.get(id)
-        == if listed.moves.get(id) == :unload
-            or (port is not none and arrival.cargo.get(id)?.port == port) {
-              arrival.cargo.get(id)
-            } else {
-              none
-            }
-    }
-  }
-
-  // Nothing appears from nowhere, and loads and shifts end up where they were sent.
-  claim if succeeds {
-    every id, _ in result.departure.cargo {
-      arrival.cargo.has(id) or listed.moves.get(id) is some(:load(_))
-    }
-  }
-
-  claim if succeeds {
-    every id, move in listed.moves {
-      is_done(move, readdressed(arrival, listed.diversions, id), result.departure.cargo.get(id))
-    }
-  }
-
-  // Whatever else happens to a container that stays aboard, only its own diversion changes its
-  // port.
-  claim if succeeds {
-    every id, now in result.departure.cargo {
-      if arrival.cargo.get(id) is some(was) { (now.port != was.port) == listed.diversions.has(id) }
-    }
-  }
-
-  // Each diverted container arrived aboard, and departs for its new port.
-  claim if succeeds {
-    every id, new_port in listed.diversions {
-      arrival.cargo.has(id) and result.departure.cargo.get(id)?.port == new_port
-    }
-  }
-
-  // What's lifted is exactly what's shifted, and what stays aboard but is in the way.
-  claim if succeeds {
-    every id: ContainerId {
-      result.lifted.has(id)
-        == (arrival.cargo.get(id) is some(was)
-          and (moves.get(id) is some(:shift(_))
-            or (not moves.has(id) and is_in_the_way(arrival, moves, was.position))))
-    }
-  }
-
-  claim if succeeds {
-    every id, reason in result.lifted { is_reason(arrival, moves, id, reason) }
-  }
-
-  // Exactly the covers that have work below them are opened.
-  claim if succeeds {
-    every cover: CoverId {
-      result.opened.has(cover) == is_worked_below(arrival, moves, cover)
-    }
-  }
-
-  // Apart from a diversion, a container that no move names is left as it was, or may be lower if it
-  // was lifted.
-  claim if succeeds {
-    every id, _ in arrival.cargo {
-      moves.has(id)
-        or (readdressed(arrival, listed.diversions, id) is some(was)
-          and result.departure.cargo.get(id) is some(now)
-          and if result.lifted.has(id) { is_lowered(was, now) } else { now == was })
-    }
-  }
-
-  // No container is pulled out from under one that stays in place.
-  claim if succeeds {
-    every lower_id, lower in arrival.cargo {
-      every upper_id, upper in arrival.cargo {
-        if result.takes_off(lower_id) and rests_on(upper, lower) { result.takes_off(upper_id) }
-      }
-    }
-  }
-
-  // No cover is opened with a container still on it.
-  claim if succeeds {
-    every id, was in arrival.cargo {
-      every cover in result.opened {
-        if arrival.layout.stands_on(was.position.stack, cover) { result.takes_off(id) }
-      }
-    }
-  }
-
-  // No container comes out or goes in through a cover that's shut.
-  claim if succeeds {
-    every id, was in arrival.cargo {
-      if result.takes_off(id) { result.is_open(was.position) }
-    }
-  }
-
-  claim if succeeds {
-    every id, now in result.departure.cargo {
-      if result.lifted.has(id) or readdressed(arrival, listed.diversions, id) != now {
-        result.is_open(now.position)
-      }
-    }
-  }
-
+  // The same ship departs, within its weight limits, and with the overstows that it then has.
   claim if succeeds { identical(result.departure.layout, arrival.layout) }
   claim if succeeds { weight.is_within_limits(result.departure) }
   claim if succeeds {
@@ -259,6 +103,7 @@ pub fn apply(arrival: Plan, listed: MoveList, port: Text? = none) -> PortCall {
   overloads = weight.overloads(departure)
   if not overloads.is_empty() { fail Overweight { overloads } }
 
+  // What stands on a cover that opens is in the way of a goal below it, so it comes off.
   prove every id, was in arrival.cargo {
     every goal in goals {
       if blocks(arrival.layout, was.position, goal) { work.has(id) or lifted.has(id) }
@@ -324,19 +169,6 @@ fn with_discharge(listed: Moves, arriving: Cargo, port: Text?) -> Moves {
   moves
 }
 
-spec fn is_done(move: Move, before: Container?, after: Container?) -> Bool {
-  match move {
-    :unload => before is not none and after is none
-    :load(container) => before is none and after == container
-    :shift(position) => before is some(was)
-      and after is some(now)
-      and now.kg == was.kg
-      and now.port == was.port
-      and now.position == position
-      and (position.span == :both) == (was.position.span == :both)
-  }
-}
-
 fn move_errors(cargo: Cargo, moves: Moves, port: Text?) -> List<MoveError> {
   claim result.is_empty()
     == every id, move in moves { move_error(id, move, cargo.get(id), port) is none }
@@ -349,7 +181,7 @@ fn move_errors(cargo: Cargo, moves: Moves, port: Text?) -> List<MoveError> {
   errors
 }
 
-fn move_error(id: ContainerId, move: Move, aboard: Container?, port: Text? = none) -> MoveError? {
+fn move_error(id: ContainerId, move: Move, aboard: Container?, port: Text?) -> MoveError? {
   match (move, aboard) {
     (:load(_), some(_)) => :already_aboard(id)
     (:unload | :shift(_), none) => :not_aboard(id)
@@ -467,7 +299,8 @@ fn unnamed(lifted: Map<ContainerId, LiftReason>, moves: Moves) -> Set<ContainerI
 
 // Makes the moves, and leaves all the other containers where they were, even in midair.
 fn moved(arriving: Cargo, moves: Moves) -> Cargo {
-  require every id, move in moves { move_error(id, move, arriving.get(id)) is none }
+  // The moves only have to match the cargo. Which port this is makes no difference to making them.
+  require every id, move in moves { move_error(id, move, arriving.get(id), port: none) is none }
 
   claim every id: ContainerId { moves.has(id) or result.get(id) == arriving.get(id) }
   claim every id, move in moves { is_done(move, arriving.get(id), result.get(id)) }
