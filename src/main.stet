@@ -47,8 +47,8 @@ claim never uses files except [files.read, save]
 // said.
 claim before io.read(path, _) { is_standard_error(path) returned false }
 claim before io.save(path, _, _) { is_standard_error(path) returned false }
-claim before warn(_) { not is_standard_error returned true }
-claim never uses Log except [warn, cli.report]
+claim before say(_) { not is_standard_error returned true }
+claim never uses Log except [say, cli.report]
 claim never uses Stderr
 
 fn main() -> u8 {
@@ -58,7 +58,7 @@ fn main() -> u8 {
   if names_standard_error(command) { return Outcome.not_started.exit_code }
 
   run(command) catch failure {
-    for message in failure.messages { warn(message) }
+    for message in failure.messages { say(message) }
     return failure.outcome.exit_code
   }
 
@@ -139,14 +139,10 @@ fn apply(arrival_path: Path, moves_path: Path, port: Text?, out: Path?) {
   // The plan is saved first, so that nobody works from the lists of a plan that wasn't.
   if out is some(path) { save(call.departure, path) }
   print(report.format(arrival, call))
-  for light in slips.light_loads(list.moves) { warn("warning: {light}") }
-  if slips.skipped_call(arrival, call.departure, port) is some(skipped) {
-    warn("warning: {skipped}")
-  }
+  for light in slips.light_loads(list.moves) { warn(light) }
+  if slips.skipped_call(arrival, call.departure, port) is some(skipped) { warn(skipped) }
 
-  if out is none {
-    warn("no departure plan was written, since there's no --out")
-  }
+  if out is none { say("no departure plan was written, since there's no --out") }
 }
 
 fn make_moves(
@@ -170,7 +166,7 @@ fn show(path: Path) {
   refuse_printing_into(path)
   plan = read_plan(path)
   print(plan_text.format(plan))
-  for overload in weight.overloads(plan) { warn("warning: {overload}") }
+  for overload in weight.overloads(plan) { warn(overload) }
 }
 
 fn pack(path: Path, out: Path) {
@@ -191,7 +187,7 @@ fn pack(path: Path, out: Path) {
   }
 
   save(plan, out)
-  for light in slips.light_cargo(plan.cargo) { warn("warning: {light}") }
+  for light in slips.light_cargo(plan.cargo) { warn(light) }
 }
 
 fn read_plan(path: Path) -> Plan {
@@ -211,15 +207,11 @@ fn read_moves(path: Path) -> MoveList {
 }
 
 fn read_file(path: Path) -> List<u8> {
-  io.read(path) catch e {
-    fail Failure { outcome: :not_started, messages: [e.unquoted()] }
-  }
+  io.read(path) catch e { fail unreadable(e) }
 }
 
 fn refuse_overwriting(input: Path, out: Path) {
-  is_same = io.is_same_file(input, out) catch e {
-    fail Failure { outcome: :not_started, messages: [e.unquoted()] }
-  }
+  is_same = io.is_same_file(input, out) catch e { fail unreadable(e) }
 
   if is_same {
     fail Failure { outcome: :not_started, messages: ["--out would overwrite {input}"] }
@@ -232,9 +224,7 @@ fn would_damage(output: Path, path: Path) -> Bool {
 }
 
 fn refuse_printing_into(path: Path) {
-  is_at_risk = would_damage("/dev/stdout", path) catch e {
-    fail Failure { outcome: :not_started, messages: [e.unquoted()] }
-  }
+  is_at_risk = would_damage("/dev/stdout", path) catch e { fail unreadable(e) }
 
   if is_at_risk {
     fail Failure { outcome: :not_started, messages: ["{path} is also standard output"] }
@@ -266,7 +256,15 @@ fn print(text: Str) {
   }
 }
 
-fn warn(message: Str) { Log.line("stow: {system.unquoted_line(message)}") }
+// Every message goes to standard error this way, be it a refusal, a notice or a warning.
+fn say(message: Str) { Log.line("stow: {system.unquoted_line(message)}") }
+
+fn warn<T: Shown>(warning: T) { say("warning: {warning}") }
+
+// For a file that can't be read, or a name that can't be looked up.
+fn unreadable(error: io.Error) -> Failure {
+  Failure { outcome: :not_started, messages: [error.unquoted()] }
+}
 
 fn refusal<T: Shown>(path: Path, reasons: [T]) -> Failure {
   Failure { outcome: :refused, messages: reasons.map(reason => "{path}: {reason}") }
