@@ -51,13 +51,23 @@ claim before say(_) { not is_standard_error returned true }
 claim never uses Log except [say, cli.report]
 claim never uses Stderr
 
+// Nothing is saved until the system has said that it isn't a file that was read.
+claim before io.save(out, _, _) {
+  every io.read(input, _) returned _ { io.is_same_file(input, out) returned false }
+}
+
 fn main() -> u8 {
   command = cli.read<Command>("stow") catch e { return cli.report(e) }
+  files = files_of(command)
 
   // This comes first, and has no message, since any message would damage that file.
-  if names_standard_error(command) { return Outcome.not_started.exit_code }
+  if has_standard_error(files) { return Outcome.not_started.exit_code }
 
-  run(command) catch failure {
+  {
+    refuse_overwriting(files)
+    if files.prints { refuse_standard_output(files) }
+    run(command)
+  } catch failure {
     for message in failure.messages { say(message) }
     return failure.outcome.exit_code
   }
@@ -65,19 +75,67 @@ fn main() -> u8 {
   0
 }
 
-fn names_standard_error(command: Command) -> Bool {
+// What a command reads and saves, and whether it prints on standard output. All the guards go by
+// this, so a file that's listed here gets each of them. If one is left out, the claims above fail.
+data Files { inputs: List<Path>, out: Path?, prints: Bool }
+
+fn files_of(command: Command) -> Files {
   match command {
-    :apply(arrival, moves, options) => is_standard_error(arrival.path())
-      or is_standard_error(moves.path())
-      or (options.out is some(out) and is_standard_error(out.path()))
-    :show(file) => is_standard_error(file.path())
-    :pack(text, options) => is_standard_error(text.path()) or is_standard_error(options.out.path())
+    :apply(arrival, moves, options) => Files {
+      inputs: [arrival.path(), moves.path()],
+      out: options.out?.path(),
+      prints: true,
+    }
+    :show(file) => Files { inputs: [file.path()], out: none, prints: true }
+    :pack(text, options) => Files { inputs: [text.path()], out: options.out.path(), prints: false }
   }
+}
+
+fn Files.paths(self) -> List<Path> {
+  if @out is some(out) { [out] + @inputs } else { @inputs }
+}
+
+fn has_standard_error(files: Files) -> Bool {
+  claim result or every path in files.paths() { is_standard_error(path) returned false }
+
+  for path in files.paths() {
+    if is_standard_error(path) { return true }
+  }
+
+  false
 }
 
 // A name that can't be looked up can't be read or saved either, and the command will say why.
 fn is_standard_error(path: Path) -> Bool {
   would_damage("/dev/stderr", path) catch _ { false }
+}
+
+fn refuse_overwriting(files: Files) {
+  claim if succeeds and files.out is some(out) {
+    every input in files.inputs { io.is_same_file(input, out) returned false }
+  }
+
+  out = files.out else return
+  for input in files.inputs {
+    is_same = io.is_same_file(input, out) catch e { fail unreadable(e) }
+    if is_same {
+      fail Failure { outcome: :not_started, messages: ["--out would overwrite {input}"] }
+    }
+  }
+}
+
+fn refuse_standard_output(files: Files) {
+  for path in files.paths() {
+    is_at_risk = would_damage("/dev/stdout", path) catch e { fail unreadable(e) }
+    if is_at_risk {
+      fail Failure { outcome: :not_started, messages: ["{path} is also standard output"] }
+    }
+  }
+}
+
+// A terminal or /dev/null is let off, since it keeps nothing that could be damaged.
+fn would_damage(output: Path, path: Path) -> Bool {
+  io.is_same_file(output, path) and io.stat(path)?.kind != :char_device
 }
 
 fn run(command: Command) {
@@ -97,11 +155,9 @@ fn apply(arrival_path: Path, moves_path: Path, port: Text?, out: Path?) {
 
   claim never uses files except [files.read, save]
 
-  // It's saved at --out, once that's known to be neither of the inputs.
+  // It's saved at --out, and only once both inputs are read, so it's neither of them.
   claim before save(_, path) {
-    out == path
-      and io.is_same_file(arrival_path, path) returned false
-      and io.is_same_file(moves_path, path) returned false
+    out == path and io.read(arrival_path, _) returned _ and io.read(moves_path, _) returned _
   }
 
   // The port call is that of the plan and the moves that were read, at the port that was named.
@@ -122,15 +178,6 @@ fn apply(arrival_path: Path, moves_path: Path, port: Text?, out: Path?) {
   }
 
   claim if succeeds { print returned _ }
-
-  if out is some(path) {
-    refuse_overwriting(arrival_path, path)
-    refuse_overwriting(moves_path, path)
-    refuse_printing_into(path)
-  }
-
-  refuse_printing_into(arrival_path)
-  refuse_printing_into(moves_path)
 
   arrival = read_plan(arrival_path)
   list = read_moves(moves_path)
@@ -163,7 +210,6 @@ fn make_moves(
 }
 
 fn show(path: Path) {
-  refuse_printing_into(path)
   plan = read_plan(path)
   print(plan_text.format(plan))
   for overload in weight.overloads(plan) { warn(overload) }
@@ -172,12 +218,11 @@ fn show(path: Path) {
 fn pack(path: Path, out: Path) {
   claim before save(plan, to) {
     to == out
-      and io.is_same_file(path, to) returned false
+      and io.read(path, _) returned _
       and last plan_text.parse returned parsed
       and identical(plan, parsed)
   }
 
-  refuse_overwriting(path, out)
   file = read_file(path)
   plan = plan_text.parse(file) catch e {
     fail match e {
@@ -208,27 +253,6 @@ fn read_moves(path: Path) -> MoveList {
 
 fn read_file(path: Path) -> List<u8> {
   io.read(path) catch e { fail unreadable(e) }
-}
-
-fn refuse_overwriting(input: Path, out: Path) {
-  is_same = io.is_same_file(input, out) catch e { fail unreadable(e) }
-
-  if is_same {
-    fail Failure { outcome: :not_started, messages: ["--out would overwrite {input}"] }
-  }
-}
-
-// A terminal or /dev/null is let off, since it keeps nothing that could be damaged.
-fn would_damage(output: Path, path: Path) -> Bool {
-  io.is_same_file(output, path) and io.stat(path)?.kind != :char_device
-}
-
-fn refuse_printing_into(path: Path) {
-  is_at_risk = would_damage("/dev/stdout", path) catch e { fail unreadable(e) }
-
-  if is_at_risk {
-    fail Failure { outcome: :not_started, messages: ["{path} is also standard output"] }
-  }
 }
 
 fn save(plan: Plan, out: Path) {
