@@ -1,7 +1,7 @@
 // Random ships for the model of a crane. They don't use Layout, so that a slip in it would show.
 import random { Rng }
-import ./layout { CoverId, CoverNumber }
-import ./position { Bay, Level, StackId }
+import ../layout { CoverId, CoverNumber }
+import ../position { Bay, Level, StackId }
 
 pub data ModelStack { tiers: Int, max_kg: Int, cover: CoverId? }
 
