@@ -1,7 +1,35 @@
 // Checks that the drawn calls often meet each case that's worth comparing.
 import ../position { StackId }
-import ./draws { any_call, call_count }
-import ./model { Call, Crane, by_crane }
+import ./draws { Kind, any_call, call_count }
+import ./model { Call, Crane, Outcome, Worked, by_crane }
+
+// Each case is counted in the calls of one kind, and has to be met more than so many times.
+table Case              | kind: Kind       | times: Int {
+  unsound               | :plain           | 500
+  overweight            | :plain           | 100
+  lift                  | :plain           | 500
+  shift                 | :plain           | 100
+  in_stack              | :plain           | 100
+  on_cover              | :plain           | 100
+  two_covers            | :plain           | 100
+  bare_hold             | :plain           | 100
+  wrong_port            | :with_ports      | 100
+  due_shifted           | :with_ports      | 100
+  discharged            | :with_ports      | 100
+  last_call             | :with_ports      | 100
+  calls_again           | :with_ports      | 100
+  rerouted              | :with_ports      | 100
+  new_overstow          | :with_ports      | 100
+  old_overstow          | :with_ports      | 100
+  diversion_refused     | :with_diversions | 100
+  diverted_to_this_port | :with_diversions | 100
+  diverted_from_no_port | :with_diversions | 100
+  diverted_in_place     | :with_diversions | 100
+  diverted_and_lowered  | :with_diversions | 100
+  diverted_and_shifted  | :with_diversions | 100
+  diverted_overstowing  | :with_diversions | 100
+  diverted_overstowed   | :with_diversions | 100
+}
 
 // Says whether a move takes a container out of a hold stack that has no deck stack above it, though
 // there's cargo elsewhere on its cover.
@@ -16,115 +44,70 @@ fn Call.works_a_bare_hold(self) -> Bool {
   })
 }
 
-type Case = unsound | overweight | lift | shift | in_stack | on_cover | two_covers | bare_hold
+fn Call.without_diversions(self) -> Outcome { by_crane(Call { ..self, diversions: Map() }) }
 
-fn cases_in(call: Call) -> List<Case> {
-  worked = match by_crane(call) {
-    :wrong_port | :bad_moves => panic("no port is named")
-    :unsound => return [:unsound]
-    :overweight => return [:overweight]
-    :worked(worked) => worked
+fn Call.is_refused_as(self, case: Case, outcome: Outcome) -> Bool {
+  match case {
+    :unsound => outcome is :unsound
+    :overweight => outcome is :overweight
+    :wrong_port => outcome is :wrong_port
+    :due_shifted => outcome is :bad_moves
+    :diversion_refused => @without_diversions() is :worked(_)
+    :diverted_to_this_port => @without_diversions() is :worked(undiverted)
+      and @diversions.any((_, port) => @port == port and undiverted.calls.has(port))
+    else => false
   }
+}
 
+fn Call.is_worked_as(self, case: Case, worked: Worked) -> Bool {
   reasons = worked.lifted.values()
-  Case.all.filter(case => match case {
-    :unsound | :overweight => false
+  diverted = @diversions.keys()
+  match case {
     :lift => not reasons.is_empty()
     :shift => reasons.has(:shifted)
     :in_stack => reasons.has(:blocking(:in_stack))
     :on_cover => reasons.any(reason => reason is :blocking(:on_cover(_)))
     :two_covers => worked.opened.size >= 2
-    :bare_hold => call.works_a_bare_hold()
-  })
-}
-
-test "the random calls often meet each case" {
-  set_time_limit(120s)
-  var counts = Map<Case, Int>()
-  for seed in 0..call_count {
-    for case in cases_in(any_call(seed, :plain)) { counts.increment(case) }
-  }
-
-  expect counts[:unsound] > 500 and counts[:lift] > 500
-  for case in Case.all { expect counts[case] > 100 }
-}
-
-type PortCase =
-  | wrong_port
-  | due_shifted
-  | discharged
-  | last_call
-  | calls_again
-  | rerouted
-  | new_overstow
-  | old_overstow
-
-fn port_cases_in(call: Call) -> List<PortCase> {
-  worked = match by_crane(call) {
-    :wrong_port => return [:wrong_port]
-    :bad_moves => return [:due_shifted]
-    :unsound | :overweight => return []
-    :worked(worked) => worked
-  }
-
-  PortCase.all.filter(case => match case {
-    :wrong_port | :due_shifted => false
-    :discharged => worked.unloaded.any((id, _) => not call.moves.has(id))
-    :last_call => call.port is not none and worked.calls.is_empty()
-    :calls_again => worked.calls.any(port => call.port == port)
-    :rerouted => call.new_calls is not none
+    :bare_hold => @works_a_bare_hold()
+    :discharged => worked.unloaded.any((id, _) => not @moves.has(id))
+    :last_call => @port is not none and worked.calls.is_empty()
+    :calls_again => worked.calls.any(port => @port == port)
+    :rerouted => @new_calls is not none
     :new_overstow => worked.overstows.any((_, overstow) => overstow.is_new)
     :old_overstow => worked.overstows.any((_, overstow) => not overstow.is_new)
-  })
+    :diverted_from_no_port => diverted.any(id => @arriving[id].port is none)
+    :diverted_in_place => diverted.any(id => not worked.lifted.has(id))
+    :diverted_and_lowered => diverted.any(id => {
+      not @moves.has(id) and worked.departure[id].position != @arriving[id].position
+    })
+    :diverted_and_shifted => diverted.any(id => @moves.has(id))
+    :diverted_overstowing => diverted.any(id => worked.overstows.has(id))
+    :diverted_overstowed => {
+      departed = Crane { ship: @ship, aboard: worked.departure }
+      worked.overstows.any((upper, _) => departed.buried_by(upper).any(id => diverted.has(id)))
+    }
+    else => false
+  }
 }
 
-test "the random calls with ports often meet each case" {
+test "the random calls of each kind often meet each of its cases" {
   set_time_limit(120s)
-  var counts = Map<PortCase, Int>()
+  kind = each(Kind.all)
+  cases = Case.all.filter(case => case.kind == kind)
+  var counts = Map<Case, Int>()
   for seed in 0..call_count {
-    for case in port_cases_in(any_call(seed, :with_ports)) { counts.increment(case) }
+    call = any_call(seed, kind)
+    outcome = by_crane(call)
+    if kind == :plain { expect outcome is not (:wrong_port | :bad_moves) }
+    for case in cases {
+      is_met = match outcome {
+        :worked(worked) => call.is_worked_as(case, worked)
+        else => call.is_refused_as(case, outcome)
+      }
+
+      if is_met { counts.increment(case) }
+    }
   }
 
-  for case in PortCase.all { expect counts[case] > 100 }
-}
-
-type DiversionCase =
-  | refused
-  | to_this_port
-  | had_no_port
-  | left_in_place
-  | lowered
-  | shifted
-  | overstowing
-  | overstowed
-
-fn diversion_cases_in(call: Call) -> List<DiversionCase> {
-  :worked(worked) = by_crane(call) else {
-    :worked(undiverted) = by_crane(Call { ..call, diversions: Map() }) else return []
-    is_to_this_port =
-      call.diversions.any((_, port) => call.port == port and undiverted.calls.has(port))
-    return if is_to_this_port { [:refused, :to_this_port] } else { [:refused] }
-  }
-
-  departed = Crane { ship: call.ship, aboard: worked.departure }
-  DiversionCase.all.filter(case => call.diversions.any((id, _) => match case {
-    :refused | :to_this_port => false
-    :had_no_port => call.arriving[id].port is none
-    :left_in_place => not worked.lifted.has(id)
-    :lowered =>
-      not call.moves.has(id) and worked.departure[id].position != call.arriving[id].position
-    :shifted => call.moves.has(id)
-    :overstowing => worked.overstows.has(id)
-    :overstowed => worked.overstows.any((upper, _) => departed.buried_by(upper).has(id))
-  }))
-}
-
-test "the random calls with diversions often meet each case" {
-  set_time_limit(120s)
-  var counts = Map<DiversionCase, Int>()
-  for seed in 0..call_count {
-    for case in diversion_cases_in(any_call(seed, :with_diversions)) { counts.increment(case) }
-  }
-
-  for case in DiversionCase.all { expect counts[case] > 100 }
+  for case in cases { expect counts[case] > case.times }
 }
