@@ -4,8 +4,9 @@ import ./plan { Container, ContainerId, Plan }
 import ./position { Position, Span, StackId, Tier }
 
 // A container at `at` is in the way of reaching `goal` if it's in or above that position, or if it
-// stands on the cover that `goal` lies below.
-pub spec fn blocks(layout: Layout, at: Position, goal: Position) -> Bool {
+// stands on the cover that `goal` lies below. Unlike `overstow.is_blocking`, this counts a
+// container in the goal's own tier, since a goal may be a position that has to be emptied.
+pub spec fn is_in_the_way_of(layout: Layout, at: Position, goal: Position) -> Bool {
   is_over(at, goal) or is_on_cover_over(layout, at.stack, goal.stack)
 }
 
@@ -39,7 +40,7 @@ pub fn obstacles(plan: Plan, goals: [Position]) -> Map<ContainerId, Obstacle> {
   claim every id: ContainerId {
     result.has(id)
       == (plan.cargo.get(id) is some(container)
-        and any goal in goals { blocks(plan.layout, container.position, goal) })
+        and any goal in goals { is_in_the_way_of(plan.layout, container.position, goal) })
   }
 
   claim every id, obstacle in result {
@@ -105,7 +106,7 @@ pub proof fn deck_above_is_cleared(layout: Layout, at: Position, goal: Position)
   require layout.has_position(at), layout.has_position(goal)
   require at.stack == StackId { ..goal.stack, level: :deck }, goal.stack.level == :hold
 
-  claim blocks(layout, at, goal)
+  claim is_in_the_way_of(layout, at, goal)
 }
 
 // A container is never lifted with another left standing on it.
@@ -117,9 +118,9 @@ pub proof fn load_on_top_is_cleared(
 ) {
   require plan.cargo.has(lower), plan.cargo.has(upper)
   require rests_on(plan.cargo[upper], plan.cargo[lower])
-  require blocks(plan.layout, plan.cargo[lower].position, goal)
+  require is_in_the_way_of(plan.layout, plan.cargo[lower].position, goal)
 
-  claim blocks(plan.layout, plan.cargo[upper].position, goal)
+  claim is_in_the_way_of(plan.layout, plan.cargo[upper].position, goal)
 }
 
 pub spec fn rests_on(upper: Container, lower: Container) -> Bool {

@@ -5,7 +5,7 @@ const voyage = "SGSIN MYPKG LKCMB SGSIN"
 fn overstows(arriving: Str, departing: Str, arrival_calls: Str = voyage) -> Text {
   arrival = Plan.new(ship(), cargo_of(arriving), calls_of(arrival_calls))
   find(arrival, Plan.new(ship(), cargo_of(departing), calls_of(voyage)))
-    .map((id, each) => "{id} {each.blocks}{if each.is_new { " new" } else { "" }}")
+    .map((id, each) => "{id} {each.blocked_port}{if each.is_new { " new" } else { "" }}")
     .sorted()
     .join(", ")
 }

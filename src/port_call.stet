@@ -2,7 +2,7 @@
 // order of the moves doesn't matter.
 part port_call_rules
 
-import ./access { Obstacle, blocks, is_on_cover_over, is_over, rests_on }
+import ./access { Obstacle, is_in_the_way_of, is_on_cover_over, is_over, rests_on }
 import ./layout { CoverId }
 import ./overstow { Overstow }
 import ./plan { Calls, Cargo, Container, ContainerId, Plan, PortCode }
@@ -106,7 +106,7 @@ pub fn apply(arrival: Plan, listed: MoveList, port: Text? = none) -> PortCall {
   // What stands on a cover that opens is in the way of a goal below it, so it comes off.
   prove every id, was in arrival.cargo {
     every goal in goals {
-      if blocks(arrival.layout, was.position, goal) { work.has(id) or lifted.has(id) }
+      if is_in_the_way_of(arrival.layout, was.position, goal) { work.has(id) or lifted.has(id) }
     }
   }
 

@@ -130,7 +130,7 @@ spec fn any_goal(arrival: Plan, work: Moves, matches: fn(Position) -> Bool) -> B
 }
 
 spec fn is_in_the_way(arrival: Plan, work: Moves, at: Position) -> Bool {
-  any_goal(arrival, work, goal => blocks(arrival.layout, at, goal))
+  any_goal(arrival, work, goal => is_in_the_way_of(arrival.layout, at, goal))
 }
 
 spec fn is_worked_below(arrival: Plan, work: Moves, cover: CoverId) -> Bool {

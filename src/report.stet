@@ -45,7 +45,8 @@ fn diverted_row(id: ContainerId, was: Container, now: Container) -> List<Text> {
 }
 
 fn overstow_row(id: ContainerId, container: Container, overstow: Overstow) -> List<Text> {
-  var cells = row(id, container, "at") + ["for {port_of(container)}", "blocks {overstow.blocks}"]
+  var cells =
+    row(id, container, "at") + ["for {port_of(container)}", "blocks {overstow.blocked_port}"]
   if overstow.is_new { cells.push("new") }
   cells
 }

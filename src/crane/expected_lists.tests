@@ -78,7 +78,7 @@ pub fn lines_for(worked: Worked, arriving: Cargo, diversions: Diversions) -> Lis
     port: Str = worked.departure[id].port else "none"
     mark = if overstow.is_new { " new" } else { "" }
     lines.push(
-      "{describe(id, worked.departure[id], "at")} for {port} blocks {overstow.blocks}{mark}"
+      "{describe(id, worked.departure[id], "at")} for {port} blocks {overstow.blocked_port}{mark}"
     )
   }
 

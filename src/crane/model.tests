@@ -118,7 +118,7 @@ fn Crane.overstows(
         is_old = arrived.buried_by(id)
           .any(other => { @aboard.has(other) and arrived.aboard[other].port == port })
 
-        found[id] = Overstow { blocks: port, is_new: diversions.has(id) or not is_old }
+        found[id] = Overstow { blocked_port: port, is_new: diversions.has(id) or not is_old }
         break
       }
     }
