@@ -1,3 +1,12 @@
+// For the tests of both text formats. Returns each bad line that `parse` finds, with its number.
+pub fn mistakes<T, E>(parse: fn([u8]) -> T fails BadLines | E, text: Str) -> List<Text> {
+  _ = parse(text) catch BadLines(bad) {
+    return bad.mistakes.map(((line, mistake)) => "{line}: {mistake.message}")
+  }
+
+  []
+}
+
 // All that Unicode says must end a line.
 table Ending          | text: Str {
   lf                  | "\n"

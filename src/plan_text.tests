@@ -1,3 +1,4 @@
+import ./lines { mistakes }
 import ./samples { calls_of, cargo_of }
 
 const sample = """
@@ -10,14 +11,6 @@ const sample = """
   stack 06-00-D tiers 2 max 0
 
   """
-
-fn mistakes(text: Str) -> List<Text> {
-  _ = parse(text) catch lines.BadLines(bad) {
-    return bad.mistakes.map(((line, mistake)) => "{line}: {mistake.message}")
-  }
-
-  []
-}
 
 test "a plan is written as it was read" {
   read = parse(sample)
@@ -36,20 +29,20 @@ test "the calls are written first wherever they were read, and each container wi
 test "a plan has one line of 1 to 255 calls at most" {
   expect parse("{sample}ports{" SGSIN".repeat(255)}").calls.size == 255
   count = each(0, 256)
-  expect mistakes("{sample}ports{" SGSIN".repeat(count)}")
+  expect mistakes(parse, "{sample}ports{" SGSIN".repeat(count)}")
     == ["8: expected 1 to 255 ports, but found {count}"]
-  expect mistakes("ports SGSIN\nports SGSIN") == ["2: there's already a `ports` line"]
+  expect mistakes(parse, "ports SGSIN\nports SGSIN") == ["2: there's already a `ports` line"]
 }
 
 test "a port is five capital letters or digits" {
   code = each("SGSI", "SGSINN", "sgsin", "SG-IN", "SGSÉ", "none")
-  expect mistakes(each("ports MYPKG {code}", "container C long 1 02-01-H3 for {code}"))
+  expect mistakes(parse, each("ports MYPKG {code}", "container C long 1 02-01-H3 for {code}"))
     == ["1: expected a port of five capital letters or digits, but found \"{code}\""]
 }
 
 test "only `for` and one port can follow a container's position" {
   ending = each("for", "SGSIN", "to SGSIN", "for SGSIN MYPKG")
-  expect mistakes("container C long 1 02-01-H3 {ending}") == ["1: {line_forms}"]
+  expect mistakes(parse, "container C long 1 02-01-H3 {ending}") == ["1: {line_forms}"]
 }
 
 test "a plan is refused if a container's port isn't among its calls" {
@@ -77,15 +70,16 @@ table Slip | line: Str                             | message: Str {
 
 test "a mistake is named with its line" {
   slip = each(Slip.all)
-  expect mistakes(sample + slip.line) == ["8: {slip.message}"]
+  expect mistakes(parse, sample + slip.line) == ["8: {slip.message}"]
 }
 
 test "every bad line is reported" {
-  expect mistakes("what\n\ncover 02-C1") == ["1: {line_forms}", "3: {line_forms}"]
+  expect mistakes(parse, "what\n\ncover 02-C1") == ["1: {line_forms}", "3: {line_forms}"]
 }
 
 test "an id has one spelling, and at most eleven characters" {
-  expect mistakes("{sample}container {each("c", "MSKU12345650", "É")} long 1 02-01-H3").size == 1
+  expect mistakes(parse, "{sample}container {each("c", "MSKU12345650", "É")} long 1 02-01-H3").size
+    == 1
 }
 
 test "an unsound plan is refused" {
