@@ -1,7 +1,7 @@
 #!/bin/sh
 # Runs each command on a ship that has the most bays that the file can hold. One of them has the
 # most covers and stacks, and is full to the highest tier. That's over ten times a real ship's cargo.
-set -eu
+. "$(dirname "$0")/helpers.sh"
 
 awk 'BEGIN {
   for (cover = 1; cover <= 255; cover++) print "cover 02-C" cover " max 4294967295"
@@ -58,17 +58,13 @@ cmp arrived accounted
 
 # No mistake is left out of a long list of them.
 awk 'BEGIN { for (n = 1; n <= 20000; n++) print "unload X" n }' > wrong
-code=0
-"$PROGRAM" apply arrival.stow wrong 2> errors || code=$?
-[ "$code" = 1 ]
+expect_exit 1 "$PROGRAM" apply arrival.stow wrong 2> errors
 [ "$(grep -c "isn't aboard" errors)" = 20000 ]
 
 # Nor is any container left out of a refusal, when a long one is added to each pair of short ones.
 awk '{ print } $3 == "short" && sub(/^01/, "02", $5) { print "container L" $2, "long 20000", $5 }' \
   arrival.txt > clashing.txt
-code=0
-"$PROGRAM" pack clashing.txt --out clashing.stow 2> errors || code=$?
-[ "$code" = 1 ]
+expect_exit 1 "$PROGRAM" pack clashing.txt --out clashing.stow 2> errors
 awk '$1 == "container" && $4 == 20000 { print $2 }' clashing.txt | sort > sharing
 awk '$6 == "shares" { print $3; print $10 }' errors | sort -u | cmp sharing -
 

@@ -1,7 +1,7 @@
 #!/bin/sh
 # Makes the first of 255 calls, on a ship with the most bays, and with one bay that's full to the
 # highest tier of every stack. Each tier there is for a later call than the one below it.
-set -eu
+. "$(dirname "$0")/helpers.sh"
 
 awk 'BEGIN {
   printf "ports"
@@ -47,9 +47,7 @@ awk '$1 == "container" && $2 != "N" { print $2, $7 }' departure.txt | sort | cmp
 
 # Dropping calls names every container that would be stranded.
 echo 'ports P0255' > rerouted
-code=0
-"$PROGRAM" apply arrival.stow rerouted --port P0001 2> errors || code=$?
-[ "$code" = 1 ]
+expect_exit 1 "$PROGRAM" apply arrival.stow rerouted --port P0001 2> errors
 [ "$(grep -c "isn't among the calls" errors)" = $((253 * 1024)) ]
 
 # Diverting them all to that port lets the calls go. It adds no crane work, and ends the overstows.

@@ -1,9 +1,8 @@
 #!/bin/sh
 # If standard error is a file that a command reads or saves, the command writes nothing anywhere and
 # exits with 2. That's so by any name for the file, and whatever the command would have had to say.
-set -eu
+. "$(dirname "$0")/helpers.sh"
 
-example=$(dirname "$0")/../example
 mkdir start
 cp "$example/arrival.txt" start/text
 cp "$example/moves.txt" start/moves
@@ -19,12 +18,10 @@ expect_silence() {
   cp -RP start work
   ln work/"$1" work/file
   ln -s file work/soft
-  code=0
-  (cd work && F=$2 && eval "\"\$PROGRAM\" $4 $3") > printed || code=$?
+  (cd work && F=$2 && expect_exit 2 eval "\"\$PROGRAM\" $4 $3") > printed || fail "with F=$2"
   rm work/file work/soft
-  if [ $code != 2 ] || [ -s printed ] || ! diff -r --no-dereference start work > /dev/null; then
-    echo "$4 $3, with F=$2: expected exit code 2 and nothing written, but got exit code $code"
-    echo "$4" >> failed
+  if [ -s printed ] || ! diff -r --no-dereference start work > /dev/null; then
+    fail "$4 $3, with F=$2: expected nothing to be written"
   fi
 }
 
@@ -65,16 +62,12 @@ earlier pack wrong --out $F
 earlier pack loop --out $F
 END
 
-[ ! -e failed ]
 cd start
 
 # A pipe can't carry both the plan and the messages.
 for command in 'apply plan moves' 'apply plan wrong' 'pack text' 'pack wrong'; do
   for redirections in '--out /dev/stdout 2>&1' '--out /dev/stderr 2>&1 > /dev/null'; do
-    rm -f code
-    { eval "\"\$PROGRAM\" $command $redirections" || echo $? > code; } | cat > piped
-    [ "$(cat code)" = 2 ]
-    [ ! -s piped ]
+    expect_empty_pipe eval "\"\$PROGRAM\" $command $redirections"
   done
 done
 
@@ -88,8 +81,6 @@ grep -q 'no departure plan' log
 
 # A name that can't be looked up is still reported.
 for command in 'show loop' 'apply plan loop' 'pack text --out loop'; do
-  code=0
-  "$PROGRAM" $command 2> log || code=$?
-  [ $code = 2 ]
+  expect_exit 2 "$PROGRAM" $command 2> log
   grep -q '^stow: loop: ' log
 done

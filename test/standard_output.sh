@@ -1,8 +1,8 @@
 #!/bin/sh
-# What a command prints never ends up in a file that it reads or saves, by any name for that file.
-set -eu
+# A command's standard output never ends up in a file that it reads or saves, by any name for that
+# file, and isn't lost quietly.
+. "$(dirname "$0")/helpers.sh"
 
-example=$(dirname "$0")/../example
 "$PROGRAM" pack "$example/arrival.txt" --out arrival.stow
 "$PROGRAM" apply arrival.stow "$example/moves.txt" --out departure.stow > /dev/null
 cp "$example/moves.txt" moves
@@ -25,22 +25,31 @@ for role in shown arrival moves out; do
     cp $original file
     ln -s file soft
     ln file hard
-    code=0
-    run_with $role $name >> file 2> err || code=$?
-    if [ $code != 2 ] || ! cmp -s $original file || ! grep -q 'is also standard output' err; then
-      echo "$role as $name: expected a refusal and no change, but got exit code $code: $(cat err)"
-      exit 1
-    fi
+    expect_exit 2 run_with $role $name >> file 2> err
+    cmp $original file || fail "$role as $name: the file changed"
+    expect_text err 'is also standard output'
   done
 done
 
+# The plan and the lists can't share a new file either.
+for name in /dev/stdout out; do
+  expect_exit 2 run_with out $name > out 2> err
+  expect_text err "$name is also standard output"
+  [ ! -s out ]
+done
+
 # A pipe can't carry both the plan and the lists.
-{ run_with out /dev/stdout 2> err || echo $? > code; } | cat > piped
-[ "$(cat code)" = 2 ]
-[ ! -s piped ]
+expect_empty_pipe run_with out /dev/stdout
 
 # It can carry either, and both can be thrown away.
 run_with out new.stow | diff "$example/lists.txt" -
 cmp departure.stow new.stow
 "$PROGRAM" pack "$example/arrival.txt" --out /dev/stdout | cmp arrival.stow -
 run_with out /dev/null > /dev/null
+
+# Lists that can't be printed aren't lost quietly, and their plan is already saved.
+if [ -w /dev/full ]; then
+  expect_exit 3 run_with out again.stow > /dev/full 2> err
+  expect_text err 'the output is incomplete'
+  cmp departure.stow again.stow
+fi
