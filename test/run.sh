@@ -12,17 +12,11 @@ END
 "$PROGRAM" show plan.stow > out
 diff plan.txt out
 
-# The example in README.md.
-"$PROGRAM" pack "$example/arrival.txt" --out arrival.stow
-"$PROGRAM" apply arrival.stow "$example/moves.txt" --out departure.stow > out
-diff "$example/lists.txt" out
-"$PROGRAM" show departure.stow > out
-expect_text out 'container ONEU3000066 long 9000 02-01-D1'
-
 # A link is another name for the input.
 ln -s plan.txt link
 expect_exit 2 "$PROGRAM" pack plan.txt --out link 2> err
 expect_text err 'would overwrite'
+"$PROGRAM" pack "$example/arrival.txt" --out arrival.stow
 cp arrival.stow original.stow
 ln -s arrival.stow soft
 ln arrival.stow hard

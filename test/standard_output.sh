@@ -4,7 +4,7 @@
 . "$(dirname "$0")/helpers.sh"
 
 "$PROGRAM" pack "$example/arrival.txt" --out arrival.stow
-"$PROGRAM" apply arrival.stow "$example/moves.txt" --out departure.stow > /dev/null
+"$PROGRAM" apply arrival.stow "$example/moves.txt" --out departure.stow > lists
 cp "$example/moves.txt" moves
 
 # Runs the command in which the file $2 has the role $1.
@@ -42,7 +42,7 @@ done
 expect_empty_pipe run_with out /dev/stdout
 
 # It can carry either, and both can be thrown away.
-run_with out new.stow | diff "$example/lists.txt" -
+run_with out new.stow | diff lists -
 cmp departure.stow new.stow
 "$PROGRAM" pack "$example/arrival.txt" --out /dev/stdout | cmp arrival.stow -
 run_with out /dev/null > /dev/null

@@ -1,0 +1,1 @@
+divert C1 LKCMB
